@@ -1,0 +1,76 @@
+// Matrices of whole numbers, with exact arithmetic.
+import parallel
+import ./number { Number }
+
+pub type Matrix { pub readonly width: Size, pub readonly rows: List<List<Number>> }
+  claim every row in @rows { row.size == @width }
+
+// In claims, a row or a matrix is surrounded by zeros, so they needn't say where its edges are.
+pub spec fn entry(row: [Number], column: Int) -> Int {
+  if 0 <= column < row.size { row[column].value() } else { 0 }
+}
+
+pub spec fn Matrix.at(self, row: Int, column: Int) -> Int {
+  if 0 <= row < @rows.size { entry(@rows[row], column) } else { 0 }
+}
+
+// One entry of the ordinary product, as a textbook defines it.
+pub spec fn product_at(left: Matrix, right: Matrix, row: Int, column: Int) -> Int {
+  range_list(0, left.width).sum(i => left.at(row, i) * right.at(i, column))
+}
+
+pub spec fn Matrix.is_product(self, left: Matrix, right: Matrix) -> Bool {
+  @rows.size == left.rows.size and @width == right.width and every row in 0..@rows.size {
+    every column in 0..@width { @at(row, column) == product_at(left, right, row, column) }
+  }
+}
+
+pub fn Matrix.new(width: Size, take rows: List<List<Number>>) -> Matrix {
+  require rows.all(row => row.size == width)
+  claim result.width == width and result.rows == rows
+
+  Matrix { width, rows }
+}
+
+pub fn Matrix.height(self) -> Size { @rows.size }
+
+pub fn Matrix.times(self, right: Matrix) -> Matrix {
+  require @width == right.height()
+  claim result.is_product(self, right)
+
+  rows = parallel.filled_by(@height(), row => right.weighted_sum(@rows[row], 0))
+  Matrix { width: right.width, rows }
+}
+
+// Adds up the rows from `first` on, each multiplied by its weight. Rows past the last count as 0.
+pub fn Matrix.weighted_sum(self, weights: [Number], first: Size) -> List<Number> {
+  claim result.size == @width
+  claim every column in 0..@width {
+    result[column].value()
+      == range_list(0, weights.size).sum(i => entry(weights, i) * @at(first + i, column))
+  }
+
+  var total = List.filled(@width, Number(0))
+  for done, weight in weights {
+    invariant total.size == @width
+    invariant every column in 0..@width {
+      total[column].value()
+        == range_list(0, done).sum(i => entry(weights, i) * @at(first + i, column))
+    }
+
+    if not weight.is_zero() and @rows.get(first + done) is some(row) {
+      add_multiple(edit total, weight, row)
+    }
+  }
+
+  total
+}
+
+fn add_multiple(edit total: [Number], factor: Number, row: [Number]) {
+  require total.size == row.size
+  claim every i in 0..row.size {
+    total[i].value() == (old total)[i].value() + factor.value() * row[i].value()
+  }
+
+  for i in 0..row.size { total[i].add_product(factor, row[i]) }
+}
