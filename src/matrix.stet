@@ -74,3 +74,59 @@ fn add_multiple(edit total: [Number], factor: Number, row: [Number]) {
 
   for i in 0..row.size { total[i].add_product(factor, row[i]) }
 }
+
+pub fn Matrix.has_shape(self, height: Int, width: Int) -> Bool {
+  @height() == height and @width == width
+}
+
+pub fn Matrix.is_zero(self) -> Bool {
+  claim if result {
+    every row in 0..@rows.size {
+      every column in 0..@width { @at(row, column) == 0 }
+    }
+  }
+
+  @rows.all(row => row.all(number => number.is_zero()))
+}
+
+// Returns a times this matrix, minus b times the other.
+pub fn Matrix.scaled_difference(self, a: Number, b: Number, other: Matrix) -> Matrix {
+  require other.has_shape(@height(), @width)
+  claim result.has_shape(@height(), @width)
+  claim every row in 0..@rows.size {
+    every column in 0..@width {
+      result.at(row, column) == a.value() * @at(row, column) - b.value() * other.at(row, column)
+    }
+  }
+
+  rows = List.filled_by(@height(), row => row_difference(a, @rows[row], b, other.rows[row]))
+  Matrix { width: @width, rows }
+}
+
+// Returns a times the first row, minus b times the second.
+pub fn row_difference(a: Number, first: [Number], b: Number, second: [Number]) -> List<Number> {
+  require first.size == second.size
+  claim result.size == first.size
+  claim every i in 0..first.size {
+    entry(result, i) == a.value() * entry(first, i) - b.value() * entry(second, i)
+  }
+
+  List.filled_by(first.size, i => a.times(first[i]).minus(b.times(second[i])))
+}
+
+// The divisor has to divide every entry. This panics rather than round.
+pub fn Matrix.divided(self, divisor: Number) -> Matrix {
+  claim result.has_shape(@height(), @width)
+  claim every row in 0..@rows.size {
+    every column in 0..@width { result.at(row, column) * divisor.value() == @at(row, column) }
+  }
+
+  Matrix { width: @width, rows: @rows.map(row => divided_row(row, divisor)) }
+}
+
+pub fn divided_row(row: [Number], divisor: Number) -> List<Number> {
+  claim result.size == row.size
+  claim every i in 0..row.size { entry(result, i) * divisor.value() == entry(row, i) }
+
+  row.map(number => number.exact_quotient(divisor) else panic("the division isn't exact"))
+}
