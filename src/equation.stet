@@ -13,6 +13,14 @@ pub spec fn Guess.at(self, block: Int) -> Int {
   if 0 <= block < @values.size { @values[block] } else { 0 }
 }
 
+pub spec fn Guess.shares_position(self, other: Guess) -> Bool {
+  @row == other.row and @column == other.column
+}
+
+pub spec fn Guess.is_inside(self, height: Int, width: Int) -> Bool {
+  0 <= @row < height and 0 <= @column < width
+}
+
 pub spec fn weighed(weights: [Number], guess: Guess) -> Int {
   range_list(0, weights.size).sum(block => entry(weights, block) * guess.at(block))
 }

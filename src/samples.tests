@@ -40,3 +40,39 @@ pub fn plain_product(left: Matrix, right: Matrix) -> Text {
 fn to_big(number: Number) -> Integer {
   Integer.parse_decimal("{number}") else panic("a number prints as its digits")
 }
+
+// The number of independent rows, which is the side of the largest square inside them whose
+// determinant isn't 0. It tries every square, so it's only for a few small rows.
+pub fn plain_rank(rows: [List<Int>], width: Size) -> Int {
+  var rank = 0
+  for row_set in 0..1 << rows.size {
+    for column_set in 0..1 << width {
+      chosen = subset(rows, row_set)
+      if chosen.size > rank and column_set.count_ones() == chosen.size {
+        if determinant(chosen.map(row => subset(row, column_set))) != 0 { rank = chosen.size }
+      }
+    }
+  }
+
+  rank
+}
+
+fn subset<T: Copy>(items: [T], bits: Int) -> List<T> {
+  var chosen = List<T>()
+  for i, item in items {
+    if (bits >> i) & 1 == 1 { chosen.push(item) }
+  }
+
+  chosen
+}
+
+fn determinant(rows: [List<Int>]) -> Int {
+  top = rows.first() else return 1
+  var total = 0
+  for column, number in top {
+    minor = rows[1..].map(row => row[..column] + row[column + 1..])
+    total += (if column % 2 == 0 { number } else { -number }) * determinant(minor)
+  }
+
+  total
+}
