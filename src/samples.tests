@@ -1,5 +1,6 @@
 // Matrices for tests, and a plain product to compare with.
 import big { Integer }
+import ./job { Job }
 import ./matrix { Matrix }
 import ./matrix_text
 import ./number { Number }
@@ -75,4 +76,8 @@ fn determinant(rows: [List<Int>]) -> Int {
   }
 
   total
+}
+
+pub fn job_of(matrix: Str, inputs: [Str], weights: Str) -> Job {
+  Job(Frozen.of(of(matrix)), inputs.map(input => Frozen.of(of(input))), of(weights))
 }

@@ -1,0 +1,134 @@
+// One matrix, cut into blocks and mixed into pieces, and the inputs to multiply it by.
+//
+// Rows are dealt to the blocks like cards: with 3 blocks, block 1 has rows 1, 4, 7 and so on. If
+// they don't come out even, the short blocks end with a row of zeros. No block is all padding.
+part proofs/job
+
+import ./equation { Equation, Guess, weighed }
+import ./matrix { Matrix, entry, product_at }
+import ./number { Number }
+
+// Rounds and pieces are numbered from 0, as indexes of `inputs` and `pieces`.
+pub type Job {
+  pub readonly matrix: Frozen<Matrix>,
+  pub readonly inputs: List<Frozen<Matrix>>,
+  pub readonly weights: Matrix,  // A row for each piece, and a column for each block.
+  pub readonly pieces: List<Frozen<Matrix>>,
+  pub readonly block_height: Size,
+}
+  claim 1 <= @weights.width <= @matrix.height() <= @block_height * @weights.width
+  claim every input in @inputs { input.height() == @matrix.width }
+  claim @pieces.size == @weights.height()
+  claim every i in 0..@pieces.size { is_mix(@pieces[i], @matrix, @weights.rows[i], @block_height) }
+
+// Whether a piece is the sum of the matrix's blocks, each multiplied by its weight.
+spec fn is_mix(piece: Matrix, matrix: Matrix, weights: [Number], height: Int) -> Bool {
+  piece.has_shape(height, matrix.width) and every row in 0..height {
+    every column in 0..matrix.width {
+      piece.at(row, column) == range_list(0, weights.size)
+        .sum(block => entry(weights, block) * matrix.at(row * weights.size + block, column))
+    }
+  }
+}
+
+// Whether a worker that was asked for this piece in this round should reply with these values.
+pub spec fn Job.is_answer(self, round: Int, piece: Int, values: Matrix) -> Bool {
+  0 <= round < @inputs.size
+    and 0 <= piece < @pieces.size
+    and values.is_product(@pieces[piece], @inputs[round])
+}
+
+// What the blocks of a round's product really have at one position.
+pub spec fn Job.truth(self, round: Int, row: Int, column: Int) -> Guess {
+  require 0 <= round < @inputs.size
+  claim result.row == row and result.column == column
+  claim every block in 0..@weights.width {
+    result.at(block) == product_at(@matrix, @inputs[round], row * @weights.width + block, column)
+  }
+
+  values = range_list(0, @weights.width)
+    .map(block => product_at(@matrix, @inputs[round], row * @weights.width + block, column))
+  Guess { row, column, values }
+}
+
+pub fn Job.new(
+  take matrix: Frozen<Matrix>,
+  take inputs: List<Frozen<Matrix>>,
+  take weights: Matrix,
+) -> Job {
+  require 1 <= weights.width <= matrix.height()
+  require inputs.all(input => input.height() == matrix.width)
+  claim result.matrix == matrix and result.inputs == inputs and result.weights == weights
+
+  block_height = matrix.height().ceil_div(weights.width)
+  pieces = weights.rows.map(row => Frozen.of(mix(matrix, row, block_height)))
+  Job { matrix, inputs, weights, pieces, block_height }
+}
+
+fn mix(matrix: Matrix, weights: [Number], height: Size) -> Matrix {
+  claim is_mix(result, matrix, weights, height)
+
+  Matrix(
+    matrix.width,
+    List.filled_by(height, row => matrix.weighted_sum(weights, row * weights.size)),
+  )
+}
+
+pub fn Job.block_count(self) -> Size { @weights.width }
+
+// Mixing blocks and then multiplying gives the same as multiplying and then mixing. So the answer
+// for a piece is an equation about the product's blocks, with that piece's weights.
+pub fn Job.equation(self, round: Size, piece: Size, values: Matrix) -> Equation {
+  proved require @is_answer(round, piece, values)
+  claim result.weights == @weights.rows[piece] and result.values == values
+  claim result.has_shape(@block_count(), @block_height, @inputs[round].width)
+  claim every row in 0..@block_height {
+    every column in 0..@inputs[round].width { result.allows(@truth(round, row, column)) }
+  }
+
+  prove every row in 0..@block_height {
+    every column in 0..@inputs[round].width {
+      weighed(@weights.rows[piece], @truth(round, row, column)) == values.at(row, column)
+    }
+  } by {
+    mixing_commutes(self, round, piece, row, column)
+  }
+
+  Equation { weights: @weights.rows[piece], values }
+}
+
+// Puts the rows of a product's blocks back in order, without the padding.
+pub fn Job.assemble(self, round: Size, blocks: [Matrix]) -> Matrix {
+  require round < @inputs.size, blocks.size == @block_count()
+  require blocks.all(block => block.has_shape(@block_height, @inputs[round].width))
+  proved require every row in 0..@block_height {
+    every column in 0..@inputs[round].width {
+      every block in 0..blocks.size {
+        blocks[block].at(row, column) == @truth(round, row, column).at(block)
+      }
+    }
+  }
+
+  claim result.is_product(@matrix, @inputs[round])
+
+  var rows = List<List<Number>>()
+  for row in 0..@matrix.height() {
+    invariant rows.size == row and every done in rows { done.size == @inputs[round].width }
+    invariant every done in 0..row {
+      every column in 0..@inputs[round].width {
+        entry(rows[done], column) == product_at(@matrix, @inputs[round], done, column)
+      }
+    }
+
+    block = row % blocks.size
+    depth = row / blocks.size
+    prove depth < @block_height and depth * @weights.width + block == row
+    prove every column in 0..@inputs[round].width {
+      blocks[block].at(depth, column) == @truth(round, depth, column).at(block)
+    }
+
+    rows.push(blocks[block].rows[depth])
+  }
+
+  Matrix(@inputs[round].width, rows)
+}
