@@ -31,6 +31,14 @@ spec fn is_mix(piece: Matrix, matrix: Matrix, weights: [Number], height: Int) ->
   }
 }
 
+pub spec fn Job.is_input(self, round: Int, input: Matrix) -> Bool {
+  0 <= round < @inputs.size and input == @inputs[round]
+}
+
+pub spec fn Job.is_piece(self, piece: Int, rows: Matrix) -> Bool {
+  0 <= piece < @pieces.size and rows == @pieces[piece]
+}
+
 // Whether a worker that was asked for this piece in this round should reply with these values.
 pub spec fn Job.is_answer(self, round: Int, piece: Int, values: Matrix) -> Bool {
   0 <= round < @inputs.size

@@ -1,0 +1,29 @@
+// What the coordinator and the workers say to each other. Any message may be lost, repeated or
+// overtaken, so each makes sense by itself, and does no harm if it comes twice.
+import ./job { Job }
+import ./matrix { Matrix }
+
+// The coordinator sends each worker one of these, again and again, until the round ends.
+pub data Request { round: Size, input: Frozen<Matrix>, orders: List<Order> }
+
+// A piece to multiply by the input. Its rows come along until the worker says that it has them.
+pub data Order { piece: Size, rows: Frozen<Matrix>? }
+
+pub type Reply =
+  | holding(pieces: List<Size>)  // The worker is still there, and has these pieces' rows.
+  | answer(Answer)
+
+pub data Answer { round: Size, piece: Size, values: Frozen<Matrix> }
+
+// A message fits a job if each matrix in it is what its label says.
+pub spec fn Request.fits(self, job: Job) -> Bool {
+  job.is_input(@round, @input) and every order in @orders {
+    if order.rows is some(rows) { job.is_piece(order.piece, rows) }
+  }
+}
+
+pub spec fn Answer.fits(self, job: Job) -> Bool { job.is_answer(@round, @piece, @values) }
+
+pub spec fn Reply.fits(self, job: Job) -> Bool {
+  if self is :answer(answer) { answer.fits(job) }
+}
