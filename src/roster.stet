@@ -1,0 +1,120 @@
+// The coordinator's view of the workers: who is still there, and who is to multiply which pieces.
+//
+// Worker i owns piece i. A worker that falls silent is taken to have left, and another stands in
+// for it. The silence may only be the network's, so it's still asked for its pieces, and may
+// return.
+import ./matrix { Matrix }
+
+pub data Member {
+  pieces: List<Size>,
+  stored: List<Size> = [],  // The pieces whose rows it last said that it has.
+  last_heard: Duration = 0s,
+  is_present: Bool = true,
+}
+
+pub type Roster { pub readonly members: List<Member> }
+  claim every owner, member in @members { member.pieces.has(owner) }
+  claim every member in @members {
+    every piece in member.pieces { piece < @members.size }
+  }
+
+pub data Placement { piece: Size, worker: Size }
+
+pub fn Roster.new(workers: Size) -> Roster {
+  claim result.members.size == workers
+
+  Roster { members: List.filled_by(workers, owner => Member { pieces: [owner] }) }
+}
+
+// Whether a worker that's present has this piece to multiply.
+pub fn Roster.covers(self, piece: Size) -> Bool {
+  @members.any(member => member.is_present and member.pieces.has(piece))
+}
+
+pub fn Roster.is_anyone_present(self) -> Bool { @members.any(member => member.is_present) }
+
+// Returns true if the worker had been taken to have left.
+pub fn Roster.hear_from(edit self, worker: Size, now: Duration) -> Bool {
+  claim @members.size == old @members.size
+
+  @members[worker].last_heard = now
+  not replace(edit @members[worker].is_present, true)
+}
+
+pub fn Roster.note_stored(edit self, worker: Size, pieces: [Size]) {
+  claim @members.size == old @members.size
+
+  @members[worker].stored = pieces
+}
+
+// Marks as gone the workers that haven't been heard from since `cutoff`, and returns them.
+pub fn Roster.mark_departures(edit self, cutoff: Duration) -> List<Size> {
+  claim @members.size == old @members.size
+
+  var departed = List<Size>()
+  for worker in 0..@members.size {
+    if @members[worker].is_present and @members[worker].last_heard < cutoff {
+      @members[worker].is_present = false
+      departed.push(worker)
+    }
+  }
+
+  departed
+}
+
+// Finds a stand-in for each piece that needs one. `weights` has a row for each piece.
+pub fn Roster.place_replacements(edit self, weights: Matrix) -> List<Placement> {
+  require weights.height() == @members.size
+  claim @members.size == old @members.size
+  claim every worker, member in @members { member.is_present == (old @members)[worker].is_present }
+  claim if @is_anyone_present() {
+    every piece in 0..@members.size { @covers(piece) }
+  }
+
+  var placements = List<Placement>()
+  for piece in 0..weights.height() {
+    invariant @members.size == old @members.size
+    invariant every worker, member in @members {
+      member.is_present == (old @members)[worker].is_present
+    }
+
+    invariant if @is_anyone_present() {
+      every done in 0..piece { @covers(done) }
+    }
+
+    if not @covers(piece) and @best_stand_in(piece, weights) is some(worker) {
+      @members[worker].pieces.push(piece)
+      placements.push(Placement { piece, worker })
+    }
+  }
+
+  placements
+}
+
+// The least busy worker that's present. One that has a copy of this piece comes last, since a
+// second copy on the same worker would be no sooner and no safer.
+fn Roster.best_stand_in(self, piece: Size, weights: Matrix) -> Size? {
+  claim (result is not none) == @is_anyone_present()
+  claim if result is some(worker) { worker < @members.size and @members[worker].is_present }
+
+  worker = try @members.find_min_by(member => {
+    has_copy = member.pieces.any(other => weights.rows[other] == weights.rows[piece])
+    (not member.is_present, has_copy, member.pieces.size)
+  })
+
+  if @members[worker].is_present { worker } else { none }
+}
+
+// Takes pieces back from stand-ins if their owners have returned. This is only done between rounds,
+// so that a worker that comes and goes can't keep a piece from ever being finished.
+pub fn Roster.release_stand_ins(edit self) {
+  claim @members.size == old @members.size
+  claim every piece in 0..@members.size {
+    if (old self).covers(piece) { @covers(piece) }
+  }
+
+  is_present = @members.map(member => member.is_present)
+  for worker in 0..@members.size {
+    @members[worker].pieces.retain(piece => piece == worker or not is_present[piece])
+  }
+}

@@ -1,0 +1,45 @@
+import ./scheme { Scheme }
+
+fn Roster.pieces(self) -> Text { "{@members.map(member => member.pieces)}" }
+
+// Lets a second pass, in which only these workers are heard from.
+fn Roster.hear_only(edit self, workers: [Size], now: Duration) -> List<Size> {
+  for worker in workers { _ = @hear_from(worker, now) }
+  @mark_departures(now - 500ms)
+}
+
+test "silent workers' pieces are spread over the others, and move on if those leave too" {
+  weights = Scheme.combined.weights(4, 2)
+  var roster = Roster(4)
+  expect roster.hear_only([2, 3], 1s) == [0, 1]
+  expect roster.place_replacements(weights)
+    == [Placement { piece: 0, worker: 2 }, Placement { piece: 1, worker: 3 }]
+  expect roster.place_replacements(weights) == []
+
+  expect roster.hear_only([3], 2s) == [2]
+  expect roster.place_replacements(weights).size == 2
+  expect roster.members[3].pieces == [3, 1, 0, 2]
+}
+
+test "a copy isn't put on the worker that has its twin" {
+  var roster = Roster(4)
+  _ = roster.hear_only([0, 1, 3], 1s)
+  expect roster.place_replacements(Scheme.duplicated.weights(4, 2))
+    == [Placement { piece: 2, worker: 1 }]
+}
+
+test "a worker that returns gets its piece back" {
+  var roster = Roster(3)
+  _ = roster.hear_only([2], 1s)
+  _ = roster.place_replacements(Scheme.combined.weights(3, 2))
+  expect roster.hear_from(0, 1s) and not roster.hear_from(0, 1s)
+  expect roster.pieces() == "[[0], [1], [2, 0, 1]]"
+  roster.release_stand_ins()
+  expect roster.pieces() == "[[0], [1], [2, 1]]"
+}
+
+test "nothing is placed when everyone has left" {
+  var roster = Roster(2)
+  expect roster.hear_only([], 1s) == [0, 1]
+  expect roster.place_replacements(Scheme.combined.weights(2, 1)) == []
+}
