@@ -4,7 +4,7 @@
 // they don't come out even, the short blocks end with a row of zeros. No block is all padding.
 part proofs/job
 
-import ./equation { Equation, Guess, weighed }
+import ./equation { Guess, weighed }
 import ./matrix { Matrix, entry, product_at }
 import ./number { Number }
 
@@ -83,27 +83,6 @@ fn mix(matrix: Matrix, weights: [Number], height: Size) -> Matrix {
 }
 
 pub fn Job.block_count(self) -> Size { @weights.width }
-
-// Mixing blocks and then multiplying gives the same as multiplying and then mixing. So the answer
-// for a piece is an equation about the product's blocks, with that piece's weights.
-pub fn Job.equation(self, round: Size, piece: Size, values: Matrix) -> Equation {
-  proved require @is_answer(round, piece, values)
-  claim result.weights == @weights.rows[piece] and result.values == values
-  claim result.has_shape(@block_count(), @block_height, @inputs[round].width)
-  claim every row in 0..@block_height {
-    every column in 0..@inputs[round].width { result.allows(@truth(round, row, column)) }
-  }
-
-  prove every row in 0..@block_height {
-    every column in 0..@inputs[round].width {
-      weighed(@weights.rows[piece], @truth(round, row, column)) == values.at(row, column)
-    }
-  } by {
-    mixing_commutes(self, round, piece, row, column)
-  }
-
-  Equation { weights: @weights.rows[piece], values }
-}
 
 // Puts the rows of a product's blocks back in order, without the padding.
 pub fn Job.assemble(self, round: Size, blocks: [Matrix]) -> Matrix {

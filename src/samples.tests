@@ -3,6 +3,7 @@ import big { Integer }
 import ./job { Job }
 import ./matrix { Matrix }
 import ./matrix_text
+import ./messages { Answer }
 import ./number { Number }
 
 pub type Side = Int where 1 <= it <= 7
@@ -80,4 +81,9 @@ fn determinant(rows: [List<Int>]) -> Int {
 
 pub fn job_of(matrix: Str, inputs: [Str], weights: Str) -> Job {
   Job(Frozen.of(of(matrix)), inputs.map(input => Frozen.of(of(input))), of(weights))
+}
+
+// What a worker would reply.
+pub fn answer_to(job: Job, round: Size, piece: Size) -> Answer {
+  Answer { round, piece, values: Frozen.of(job.pieces[piece].times(job.inputs[round])) }
 }

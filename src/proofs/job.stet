@@ -1,8 +1,11 @@
 part of job
 
+// Mixing blocks and then multiplying gives the same as multiplying and then mixing. So the answer
+// for a piece is an equation about the product's blocks, with that piece's weights.
+//
 // Both sides add up weight * matrix * input over every block and every inner index. They differ
 // only in which sum is on the outside.
-proof fn mixing_commutes(job: Job, round: Int, piece: Int, row: Int, column: Int) {
+pub proof fn mixing_commutes(job: Job, round: Int, piece: Int, row: Int, column: Int) {
   require 0 <= round < job.inputs.size, 0 <= piece < job.pieces.size, 0 <= row < job.block_height
   claim weighed(job.weights.rows[piece], job.truth(round, row, column))
     == product_at(job.pieces[piece], job.inputs[round], row, column)
