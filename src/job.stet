@@ -46,6 +46,10 @@ pub spec fn Job.is_answer(self, round: Int, piece: Int, values: Matrix) -> Bool 
     and values.is_product(@pieces[piece], @inputs[round])
 }
 
+pub spec fn Job.is_result(self, round: Int, product: Matrix) -> Bool {
+  0 <= round < @inputs.size and product.is_product(@matrix, @inputs[round])
+}
+
 // What the blocks of a round's product really have at one position.
 pub spec fn Job.truth(self, round: Int, row: Int, column: Int) -> Guess {
   require 0 <= round < @inputs.size

@@ -15,6 +15,10 @@ pub type Reply =
 
 pub data Answer { round: Size, piece: Size, values: Frozen<Matrix> }
 
+pub spec fn Request.asks_for(self, piece: Int) -> Bool {
+  any order in @orders { order.piece == piece }
+}
+
 // A message fits a job if each matrix in it is what its label says.
 pub spec fn Request.fits(self, job: Job) -> Bool {
   job.is_input(@round, @input) and every order in @orders {

@@ -1,0 +1,127 @@
+// The rules that the coordinator follows. Whoever runs it passes in the time, hands it each reply,
+// and calls `poll` whenever `next_poll` comes.
+import ./job { Job }
+import ./matrix { Matrix }
+import ./messages { Order, Reply, Request }
+import ./roster { Member, Roster }
+import ./round { Round, Verdict }
+
+// These are counted in polls that got no reply.
+const polls_before_departure = 10
+const polls_before_giving_up = 1000
+
+pub type Note =
+  | judged(worker: Size, round: Size, piece: Size, verdict: Verdict)
+  | departed(worker: Size)
+  | returned(worker: Size)
+  | placed(piece: Size, worker: Size)
+  | finished(round: Size)
+
+pub data Entry { time: Duration, note: Note }
+
+pub type Coordinator {
+  pub readonly round: Round,
+  pub readonly roster: Roster,
+  pub readonly products: List<Matrix> = [],
+  pub readonly log: List<Entry> = [],
+  pub readonly next_poll: Duration = 0s,
+  poll_interval: Duration,
+}
+  claim @roster.members.size == @round.job.pieces.size
+  claim every number, product in @products { @round.job.is_result(number, product) }
+  // It never stays in a round whose answers are enough, unless that was the last.
+  claim if @round.is_complete() {
+    @products.size == @round.job.inputs.size
+  } else {
+    @products.size == @round.number
+  }
+
+// There's a worker for each of the job's pieces.
+pub fn Coordinator.new(take job: Frozen<Job>, poll_interval: Duration) -> Coordinator {
+  require not job.inputs.is_empty(), poll_interval > 0s
+  claim result.round.job == job
+
+  Coordinator { roster: Roster(job.pieces.size), round: Round(job, 0), poll_interval }
+}
+
+pub fn Coordinator.is_finished(self) -> Bool { @products.size == @round.job.inputs.size }
+
+pub fn Coordinator.has_given_up(self, now: Duration) -> Bool {
+  cutoff = now - @poll_interval * polls_before_giving_up
+  @roster.members.all(member => member.last_heard < cutoff)
+}
+
+// Replaces the workers that have fallen silent, and returns a request for each worker, in order.
+pub fn Coordinator.poll(edit self, now: Duration) -> List<Request> {
+  require not @is_finished()
+  claim identical(@round, old @round) and @products == old @products
+  claim result.size == @roster.members.size
+  claim every request in result { request.fits(@round.job) and request.round == @round.number }
+
+  // While anyone is present, each piece has been answered, or is asked of a worker that's present.
+  claim every piece in 0..@round.job.pieces.size {
+    if @roster.is_anyone_present() and not @round.has_answer(piece) {
+      any worker, member in @roster.members { member.is_present and result[worker].asks_for(piece) }
+    }
+  }
+
+  for worker in @roster.mark_departures(now - @poll_interval * polls_before_departure) {
+    @log.push(Entry { time: now, note: :departed(worker) })
+  }
+
+  for placement in @roster.place_replacements(@round.job.weights) {
+    @log.push(Entry { time: now, note: :placed(placement.piece, placement.worker) })
+  }
+
+  @next_poll = now + @poll_interval
+  @roster.members.map(member => request_for(member, @round))
+}
+
+fn request_for(member: Member, round: Round) -> Request {
+  require member.pieces.all(piece => piece < round.job.pieces.size)
+  claim result.fits(round.job) and result.round == round.number
+  claim every piece in member.pieces { round.has_answer(piece) or result.asks_for(piece) }
+
+  var orders = List<Order>()
+  for piece in member.pieces {
+    if round.has_answer(piece) { continue }
+    rows = if member.stored.has(piece) { none } else { some(round.job.pieces[piece]) }
+    orders.push(Order { piece, rows })
+  }
+
+  Request { round: round.number, input: round.job.inputs[round.number], orders }
+}
+
+pub fn Coordinator.receive(edit self, now: Duration, worker: Size, reply: Reply) {
+  require not @is_finished(), worker < @roster.members.size
+  proved require reply.fits(@round.job)
+  claim @round.job == old @round.job
+
+  // An answer for this round is taken in at once, and nothing else touches the round.
+  claim if reply is :answer(answer) and answer.round == old @round.number {
+    @products.size == old @products.size + 1
+      or (@round.has_answer(answer.piece) and (old @round.answers).is_prefix_of(@round.answers))
+  } else {
+    @products == old @products and @round.answers == old @round.answers
+  }
+
+  if @roster.hear_from(worker, now) { @log.push(Entry { time: now, note: :returned(worker) }) }
+
+  match reply {
+    :holding(pieces) => @roster.note_stored(worker, pieces)
+    :answer(answer) => {
+      verdict = @round.add(answer)
+      @log.push(Entry { time: now, note: :judged(worker, answer.round, answer.piece, verdict) })
+
+      product = @round.product() else return
+      @products.push(product)
+      @log.push(Entry { time: now, note: :finished(@round.number) })
+
+      if @products.size < @round.job.inputs.size {
+        @round = Round(@round.job, @products.size)
+        @roster.release_stand_ins()
+        @next_poll = now
+      }
+    }
+  }
+}
