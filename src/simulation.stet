@@ -1,0 +1,128 @@
+// Runs a coordinator and its workers on a simulated clock and network.
+import ./conditions { Conditions }
+import ./coordinator { Coordinator, Entry }
+import ./job { Job }
+import ./matrix { Matrix }
+import ./messages { Reply, Request }
+import ./network { Network }
+import ./worker { Task, Worker }
+
+// There are fewer products than inputs if the coordinator gave up.
+pub data Outcome { products: List<Matrix>, log: List<Entry> }
+
+type Event = request(Request) | reply(Reply) | work_done(Task)
+
+// An event at a worker, or on its way from one.
+data Scheduled { time: Duration, sequence: Int, worker: Size, event: Event }
+
+fn is_sooner(a: Scheduled, b: Scheduled) -> Bool { (a.time, a.sequence) < (b.time, b.sequence) }
+
+spec fn Event.fits(self, job: Job) -> Bool {
+  match self {
+    :request(request) => request.fits(job)
+    :reply(reply) => reply.fits(job)
+    :work_done(_) => true
+  }
+}
+
+type Simulation {
+  conditions: Conditions,
+  coordinator: Coordinator,
+  workers: List<Worker>,
+  network: Network,
+  agenda: Heap<Scheduled> = Heap(),
+  scheduled_count: Int = 0,
+  now: Duration = 0s,
+}
+  claim every worker in @workers { worker.fits(@coordinator.round.job) }
+  claim every item in @agenda.items() { item.event.fits(@coordinator.round.job) }
+
+pub fn run(job: Frozen<Job>, conditions: Conditions) -> Outcome {
+  require not job.inputs.is_empty()
+  claim every round, product in result.products { job.is_result(round, product) }
+
+  var simulation = Simulation {
+    conditions,
+    coordinator: Coordinator(job, conditions.poll_interval()),
+    workers: List.filled(job.pieces.size, Worker()),
+    network: conditions.network(),
+  }
+
+  while not simulation.is_over() {
+    invariant simulation.coordinator.round.job == job
+
+    simulation.step()
+  }
+
+  Outcome { products: simulation.coordinator.products, log: simulation.coordinator.log }
+}
+
+fn Simulation.is_over(self) -> Bool {
+  @coordinator.is_finished() or @coordinator.has_given_up(@now)
+}
+
+// Moves the clock on to whatever happens next.
+fn Simulation.step(edit self) {
+  claim @coordinator.round.job == old @coordinator.round.job
+
+  if @agenda.peek() is some(next) and next.time < @coordinator.next_poll {
+    item = @agenda.pop(is_sooner) else panic("the agenda isn't empty")
+    @now = item.time
+    @handle(item.worker, item.event)
+  } else {
+    @now = @coordinator.next_poll
+    for worker, request in @coordinator.poll(@now) { @send(worker, :request(request)) }
+  }
+}
+
+fn Simulation.handle(edit self, worker: Size, event: Event) {
+  proved require event.fits(@coordinator.round.job)
+  claim @coordinator.round.job == old @coordinator.round.job
+
+  // What a worker sent before it left still arrives.
+  if event is not :reply(_) and @conditions.has_left(worker, @coordinator.round.number) { return }
+
+  was_doing = @workers[worker].task()
+  match event {
+    :reply(reply) => @coordinator.receive(@now, worker, reply)
+    :request(request) => for reply in @workers[worker].receive(request) {
+      @send(worker, :reply(reply))
+    }
+    // If it's doing something else, it dropped this task when a later round began.
+    :work_done(task) => if was_doing == task {
+      @send(worker, :reply(:answer(@workers[worker].finish_task())))
+    }
+  }
+
+  if @workers[worker].task() is some(task) and was_doing != task {
+    @schedule(@conditions.work_time(worker, task.round), worker, :work_done(task))
+  }
+}
+
+fn Simulation.send(edit self, worker: Size, message: Event) {
+  proved require message.fits(@coordinator.round.job)
+  claim @coordinator.round.job == old @coordinator.round.job
+
+  for delay in @network.carry() { @schedule(delay, worker, message) }
+}
+
+fn Simulation.schedule(edit self, delay: Duration, worker: Size, event: Event) {
+  proved require event.fits(@coordinator.round.job)
+  claim @coordinator.round.job == old @coordinator.round.job
+
+  @agenda.push(
+    Scheduled { time: @now + delay, sequence: @scheduled_count, worker, event },
+    is_sooner,
+  )
+  @scheduled_count += 1
+}
+
+// How long each finished round took, from the end of the one before.
+pub fn Outcome.waits(self) -> List<Duration> {
+  var waits = List<Duration>(), start = 0s
+  for entry in @log {
+    if entry.note is :finished(_) { waits.push(entry.time - replace(edit start, entry.time)) }
+  }
+
+  waits
+}
