@@ -1,18 +1,61 @@
 // These tests run the real main on a simulated machine.
-import server/scenarios { CommandResult, run_command }
+import server/scenarios { CommandResult, run_command, start_command, write_file }
+import ./samples { Cells, Side }
 
 fn with_tool(scene: fn()) {
-  files = [("a", "1 2\n3 4\n5 6\n"), ("x", "1\n-1\n"), ("bad", "1 x\n")]
-  scenarios.run(main, autostart: false, files: files.map(x => (x.0, x.1.bytes)), scene)
+  files = [("a", "1 2\n3 4\n5 6\n"), ("x", "1\n-1\n"), ("y", "10 0\n1 1\n"), ("bad", "1 x\n")]
+  scenarios.run(main, autostart: false, files: files.map(file => (file.0, file.1.bytes)), scene)
 }
 
 fn refusal(message: Str) -> CommandResult {
   CommandResult { exit_code: 2, stderr: "outrun: {message}\n" }
 }
 
-test "it prints the product" with scenarios {
+const expected_run: [u8] = embed "../test/expected/run.txt"
+const expected_giving_up: [u8] = embed "../test/expected/giving_up.txt"
+
+test "it prints each round's product, and then the waits" with scenarios {
   with_tool(() => {
-    expect run_command("a x") == CommandResult { stdout: "-1\n-1\n-1\n" }
+    expect run_command("a x y --rounds 3 --workers 4 --leave 1=2 --leave 3=2")
+      == CommandResult { stdout: expected_run.utf8_lossy() }
+  })
+}
+
+test "what it prints is the textbook's product" (
+  height: Side,
+  depth: Side,
+  workers: Side,
+  cells: Cells,
+  seed: u16,
+) with scenarios {
+  left = samples.filled(height, depth, cells)
+  right = samples.filled(depth, 2, cells, start: 1)
+  with_tool(() => {
+    write_file("left", matrix_text.format(left))
+    write_file("right", matrix_text.format(right))
+    result = run_command("left right --workers {workers} --seed {seed} --slow 50 --loss 30")
+    expect result.exit_code == 0
+    expect result.stdout.starts_with(
+      "Product 1\n{samples.plain_product(left, right)}\n{workers} worker"
+    )
+  })
+}
+
+test "with no extra workers, the two schemes are the same run" with scenarios {
+  with_tool(() => {
+    stdout = run_command("a x --rounds 9 --workers 3 --blocks 3 --leave 2=4 --summary").stdout
+    expect stdout.starts_with("3 workers, 3 blocks\n")
+    expect stdout.ends_with("Duplication waited 1.00 times as long.\n")
+  })
+}
+
+test "if everyone leaves, it prints the products that it has, and fails" with scenarios {
+  with_tool(() => {
+    expect run_command("a x y --workers 1 --leave 1=2") == CommandResult {
+      exit_code: 1,
+      stdout: expected_giving_up.utf8_lossy(),
+      stderr: "outrun: gave up in round 2: no worker replies\n",
+    }
   })
 }
 
@@ -21,5 +64,25 @@ test "a file that can't be used is named" with scenarios {
     expect run_command("a missing") == refusal("missing: no such file or folder")
     expect run_command("bad x") == refusal("bad: line 1: entry 2 isn't a whole number")
     expect run_command("a a") == refusal("a: its height is 3, but the matrix's width is 2")
+  })
+}
+
+test "options that don't fit together are refused" with scenarios {
+  with_tool(() => {
+    expect run_command("a x --workers 2 --blocks 3") == refusal("--blocks is more than --workers")
+    expect run_command("a x --blocks 4")
+      == refusal("--blocks is more than the matrix's height, which is 3")
+    expect run_command("a x y --rounds 1") == refusal("--rounds is less than the number of inputs")
+    expect run_command("a x --leave 13=1") == refusal("--leave: there's no worker 13")
+    expect run_command("a x --leave 1=2") == refusal("--leave: there's no round 2")
+    expect run_command("a x --loss 101") == refusal("--loss must be 0 to 100 (see --help)")
+  })
+}
+
+test "a reader that goes away ends the tool with 141" with scenarios {
+  with_tool(() => {
+    process = start_command("a x")
+    process.close_output()
+    expect process.wait_for_exit(1m) == 141
   })
 }

@@ -1,0 +1,4 @@
+100000000000000000000
+-7
+0
+1

@@ -1,0 +1,91 @@
+// What the command prints. People count rounds, workers and pieces from 1, and the code from 0.
+import unicode
+import ./comparison { Comparison, Plan }
+import ./coordinator { Note }
+import ./matrix_text
+import ./simulation { Outcome }
+
+pub fn products(outcome: Outcome) -> Text {
+  var text = ""
+  for round, product in outcome.products {
+    text.add("Product {round + 1}\n{matrix_text.format(product)}\n")
+  }
+
+  text
+}
+
+table Tally  | label: Str {
+  new        | "New answers"
+  repeated   | "Repeated answers"
+  redundant  | "Redundant answers"
+  stale      | "Answers from earlier rounds"
+  departures | "Departures suspected"
+  placements | "Replacements placed"
+}
+
+table tally_for(note: Note) -> Tally? {
+  :judged(_, _, _, :new)       => :new
+  :judged(_, _, _, :repeated)  => :repeated
+  :judged(_, _, _, :redundant) => :redundant
+  :judged(_, _, _, :stale)     => :stale
+  :departed(_)                 => :departures
+  :placed(_, _)                => :placements
+  :returned(_) or :finished(_) => none
+}
+
+pub fn summary(plan: Plan, comparison: Comparison) -> Text {
+  rounds = plan.inputs.size
+  combined = comparison.combined.waits()
+  duplicated = comparison.duplicated.waits()
+
+  var rows: List<List<Text>> = [["", "Combined", "Duplicated"]]
+  for round in 0..rounds {
+    rows.push([
+      "Round {round + 1}",
+      wait_text(combined.get(round)),
+      wait_text(duplicated.get(round)),
+    ])
+  }
+
+  rows.push([
+    "Total wait",
+    wait_text(total(combined, rounds)),
+    wait_text(total(duplicated, rounds)),
+  ])
+  rows.push([])
+  for tally in Tally.all {
+    rows.push([
+      tally.label,
+      "{count(comparison.combined, tally)}",
+      "{count(comparison.duplicated, tally)}",
+    ])
+  }
+
+  var text =
+    "{plan.workers.with_noun("worker", "workers")}, {plan.blocks.with_noun("block", "blocks")}\n\n"
+  text.add(unicode.format_table(rows, [:left, :right, :right]))
+  if total(combined, rounds) is some(ours) and total(duplicated, rounds) is some(theirs) {
+    ratio = theirs.float_seconds() / ours.float_seconds()
+    text.add("\nDuplication waited {ratio.to_fixed(2)} times as long.\n")
+  }
+
+  text
+}
+
+fn count(outcome: Outcome, tally: Tally) -> Int {
+  outcome.log.count(entry => tally_for(entry.note) == tally)
+}
+
+// A run that gave up has no total to compare.
+fn total(waits: [Duration], rounds: Size) -> Duration? {
+  if waits.size < rounds { return none }
+  var sum = 0s
+  for wait in waits { sum += wait }
+  sum
+}
+
+fn wait_text(wait: Duration?) -> Text {
+  if wait is some(time) { milliseconds(time) } else { "gave up" }
+}
+
+fn milliseconds(time: Duration) -> Text { "{(time.float_seconds() * 1000.0).to_fixed(1)} ms" }
