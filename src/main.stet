@@ -28,6 +28,7 @@ data Options {
   late: Percent = 5,            // the chance that a message is up to 500ms late
   seed: Int = 1,                // the same seed gives the same run
   summary: Bool,                // leave out the products
+  timeline: Bool,               // first list what the coordinator saw and did, with combined pieces
 }
 
 Options is cli.Cli {
@@ -103,6 +104,7 @@ fn run(options: Options) {
   plan = read_plan(options)
   both = comparison.compare(plan)
   io.with_stdout(add => {
+    if options.timeline { add(report.timeline(both.combined)) }
     if not options.summary { add(report.products(both.combined)) }
     add(report.summary(plan, both))
   })

@@ -12,12 +12,20 @@ fn refusal(message: Str) -> CommandResult {
 }
 
 const expected_run: [u8] = embed "../test/expected/run.txt"
+const expected_timeline: [u8] = embed "../test/expected/timeline.txt"
 const expected_giving_up: [u8] = embed "../test/expected/giving_up.txt"
 
 test "it prints each round's product, and then the waits" with scenarios {
   with_tool(() => {
     expect run_command("a x y --rounds 3 --workers 4 --leave 1=2 --leave 3=2")
       == CommandResult { stdout: expected_run.utf8_lossy() }
+  })
+}
+
+test "the timeline shows a departure and its replacement" with scenarios {
+  with_tool(() => {
+    expect run_command("a x y --workers 3 --leave 1=2 --leave 3=2 --repeat 40 --timeline --summary")
+      == CommandResult { stdout: expected_timeline.utf8_lossy() }
   })
 }
 

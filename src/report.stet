@@ -14,6 +14,25 @@ pub fn products(outcome: Outcome) -> Text {
   text
 }
 
+// What the coordinator saw and did, a line at a time.
+pub fn timeline(outcome: Outcome) -> Text {
+  var rows = List<List<Text>>()
+  for entry in outcome.log { rows.push([milliseconds(entry.time), describe(entry.note)]) }
+  "{unicode.format_table(rows, [:right])}\n"
+}
+
+fn describe(note: Note) -> Text {
+  match note {
+    :judged(worker, round, piece, verdict) => {
+      "worker {worker + 1} answers for piece {piece + 1} of round {round + 1}: {verdict}"
+    }
+    :departed(worker) => "worker {worker + 1} seems to have left"
+    :returned(worker) => "worker {worker + 1} is back"
+    :placed(piece, worker) => "piece {piece + 1} goes to worker {worker + 1}"
+    :finished(round) => "round {round + 1} is finished"
+  }
+}
+
 table Tally  | label: Str {
   new        | "New answers"
   repeated   | "Repeated answers"
