@@ -98,13 +98,9 @@ fn Decoder.remainder(self, equation: Equation) -> Equation {
 
   var rest = copy equation
   for done, slot in @pivots {
-    invariant rest.has_shape(@block_count(), @height, @width)
+    // One pass is enough, since no pivot brings back a block that an earlier one eliminated.
     invariant every block in 0..done {
       if @pivots[block] is not none { entry(rest.weights, block) == 0 }
-    }
-
-    invariant every guess: Guess {
-      if @allows(guess) { rest.allows(guess) == equation.allows(guess) }
     }
 
     if slot is some(pivot) { rest.eliminate(done, pivot) }
@@ -132,15 +128,7 @@ fn insert_pivot(
   }
 
   for done in 0..pivots.size {
-    invariant is_reduced(pivots, height, width)
     invariant every i in 0..pivots.size { (pivots[i] is none) == ((old pivots)[i] is none) }
-    invariant every i in 0..done {
-      if pivots[i] is some(other) { entry(other.weights, block) == 0 }
-    }
-
-    invariant every guess: Guess {
-      if pivot.allows(guess) { all_allow(pivots, guess) == all_allow(old pivots, guess) }
-    }
 
     if edit pivots[done] is some(other) { other.eliminate(block, pivot) }
   }

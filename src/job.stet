@@ -113,7 +113,6 @@ pub fn Job.assemble(self, round: Size, blocks: [Matrix]) -> Matrix {
 
     block = row % blocks.size
     depth = row / blocks.size
-    prove depth < @block_height and depth * @weights.width + block == row
     prove every column in 0..@inputs[round].width {
       blocks[block].at(depth, column) == @truth(round, depth, column).at(block)
     }

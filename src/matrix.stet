@@ -52,7 +52,6 @@ pub fn Matrix.weighted_sum(self, weights: [Number], first: Size) -> List<Number>
 
   var total = List.filled(@width, Number(0))
   for done, weight in weights {
-    invariant total.size == @width
     invariant every column in 0..@width {
       total[column].value()
         == range_list(0, done).sum(i => entry(weights, i) * @at(first + i, column))

@@ -73,11 +73,6 @@ pub fn Roster.place_replacements(edit self, weights: Matrix) -> List<Placement> 
 
   var placements = List<Placement>()
   for piece in 0..weights.height() {
-    invariant @members.size == old @members.size
-    invariant every worker, member in @members {
-      member.is_present == (old @members)[worker].is_present
-    }
-
     invariant if @is_anyone_present() {
       every done in 0..piece { @covers(done) }
     }

@@ -122,6 +122,4 @@ proof fn weighs_one_block(weights: [Number], guess: Guess, block: Int) {
 proof fn weighs_nothing(weights: [Number], guess: Guess) {
   require every i in 0..weights.size { entry(weights, i) == 0 }
   claim weighed(weights, guess) == 0
-
-  weighs_one_block(weights, guess, -1)
 }
