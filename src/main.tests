@@ -71,6 +71,10 @@ test "a file that can't be used is named" with scenarios {
   with_tool(() => {
     expect run_command("a missing") == refusal("missing: no such file or folder")
     expect run_command("bad x") == refusal("bad: line 1: entry 2 isn't a whole number")
+    write_file("empty", "\n")
+    expect run_command("a empty") == refusal("empty: there are no numbers")
+    write_file("uneven", "1 2\n3\n")
+    expect run_command("uneven x") == refusal("uneven: line 2: the row's width is 1, not 2")
     expect run_command("a a") == refusal("a: its height is 3, but the matrix's width is 2")
   })
 }
