@@ -17,3 +17,22 @@
 5. When a worker leaves, its pieces go to workers that are still there, so I get my product as long
    as one worker can be reached.
 6. The comparison is fair: both schemes get the same slow workers and the same departures.
+
+## Other rules
+- Rows are dealt to the blocks in turn, and there are never more blocks than rows. By default there
+  are half as many blocks as workers, rounded up.
+- An extra piece's weights are from 1 to 1,000, and don't depend on `--seed`. Any 6 of the default 12
+  pieces are enough. At other sizes a combination may happen to be redundant, and the round then
+  waits for another answer.
+- Workers keep their pieces between rounds, multiply one at a time, and drop a round's work when they
+  hear of the next. A round begins as the one before ends.
+- The coordinator asks again for what's unanswered at each poll, which is every 35 ms plus three
+  times `--delay`. A slow worker still replies to polls, so it isn't replaced.
+- A worker that's silent for 10 polls is taken to have left. Its pieces go, with the same weights, to
+  the workers with the fewest, avoiding any that has a copy. If it turns out to be there, its answers
+  count, and the stand-in stops when the next round begins.
+- After 1,000 polls with no reply from anyone, the coordinator gives up. The products so far are
+  still printed, and there's no total to compare. Only the combined run decides the exit code.
+- The two schemes get the same rates of network faults, but not the same faults, since they send
+  different messages.
+- Blank lines in a matrix file are skipped. A file with no numbers is refused.
