@@ -40,6 +40,7 @@ pub type Coordinator {
 pub fn Coordinator.new(take job: Frozen<Job>, poll_interval: Duration) -> Coordinator {
   require not job.inputs.is_empty(), poll_interval > 0s
   claim result.round.job == job
+  claim every member in result.roster.members { member.is_present and member.last_heard == 0s }
 
   Coordinator { roster: Roster(job.pieces.size), round: Round(job, 0), poll_interval }
 }
@@ -57,6 +58,13 @@ pub fn Coordinator.poll(edit self, now: Duration) -> List<Request> {
   claim identical(@round, old @round) and @products == old @products
   claim result.size == @roster.members.size
   claim every request in result { request.fits(@round.job) and request.round == @round.number }
+
+  // A worker is taken to have left after 10 polls of silence, and for no other reason.
+  claim every worker, before in old @roster.members {
+    @roster.members[worker].last_heard == before.last_heard
+      and @roster.members[worker].is_present
+        == (before.is_present and before.last_heard >= now - @poll_interval * 10)
+  }
 
   // While anyone is present, each piece has been answered, or is asked of a worker that's present.
   claim every piece in 0..@round.job.pieces.size {
@@ -96,6 +104,15 @@ pub fn Coordinator.receive(edit self, now: Duration, worker: Size, reply: Reply)
   require not @is_finished(), worker < @roster.members.size
   proved require reply.fits(@round.job)
   claim @round.job == old @round.job
+
+  // Any reply shows that its sender is there, and says nothing about the others.
+  claim every other, member in @roster.members {
+    if other == worker {
+      member.is_present and member.last_heard == now
+    } else {
+      member == Member { ..(old @roster.members)[other], pieces: member.pieces }
+    }
+  }
 
   // An answer for this round is taken in at once, and nothing else touches the round.
   claim if reply is :answer(answer) and answer.round == old @round.number {

@@ -22,6 +22,7 @@ pub data Placement { piece: Size, worker: Size }
 
 pub fn Roster.new(workers: Size) -> Roster {
   claim result.members.size == workers
+  claim every member in result.members { member.is_present and member.last_heard == 0s }
 
   Roster { members: List.filled_by(workers, owner => Member { pieces: [owner] }) }
 }
@@ -33,16 +34,31 @@ pub fn Roster.covers(self, piece: Size) -> Bool {
 
 pub fn Roster.is_anyone_present(self) -> Bool { @members.any(member => member.is_present) }
 
+// Whether the two differ at most in who is to multiply which pieces.
+pub spec fn Roster.is_reassignment_of(self, before: Roster) -> Bool {
+  @members.size == before.members.size and every worker, member in @members {
+    member == Member { ..before.members[worker], pieces: member.pieces }
+  }
+}
+
 // Returns true if the worker had been taken to have left.
 pub fn Roster.hear_from(edit self, worker: Size, now: Duration) -> Bool {
-  claim @members.size == old @members.size
+  require worker < @members.size
+  claim result == not (old @members)[worker].is_present
+  claim @members == (old @members).with_item_at(worker, Member {
+    ..(old @members)[worker],
+    last_heard: now,
+    is_present: true,
+  })
 
   @members[worker].last_heard = now
   not replace(edit @members[worker].is_present, true)
 }
 
 pub fn Roster.note_stored(edit self, worker: Size, pieces: [Size]) {
-  claim @members.size == old @members.size
+  require worker < @members.size
+  claim @members
+    == (old @members).with_item_at(worker, Member { ..(old @members)[worker], stored: pieces })
 
   @members[worker].stored = pieces
 }
@@ -50,9 +66,20 @@ pub fn Roster.note_stored(edit self, worker: Size, pieces: [Size]) {
 // Marks as gone the workers that haven't been heard from since `cutoff`, and returns them.
 pub fn Roster.mark_departures(edit self, cutoff: Duration) -> List<Size> {
   claim @members.size == old @members.size
+  claim every worker, before in old @members {
+    @members[worker]
+      == Member { ..before, is_present: before.is_present and before.last_heard >= cutoff }
+  }
+
+  claim result == range_list(0, @members.size).filter(
+    worker => (old @members)[worker].is_present and (old @members)[worker].last_heard < cutoff
+  )
 
   var departed = List<Size>()
   for worker in 0..@members.size {
+    invariant departed == range_list(0, worker)
+      .filter(done => (old @members)[done].is_present and (old @members)[done].last_heard < cutoff)
+
     if @members[worker].is_present and @members[worker].last_heard < cutoff {
       @members[worker].is_present = false
       departed.push(worker)
@@ -65,8 +92,7 @@ pub fn Roster.mark_departures(edit self, cutoff: Duration) -> List<Size> {
 // Finds a stand-in for each piece that needs one. `weights` has a row for each piece.
 pub fn Roster.place_replacements(edit self, weights: Matrix) -> List<Placement> {
   require weights.height() == @members.size
-  claim @members.size == old @members.size
-  claim every worker, member in @members { member.is_present == (old @members)[worker].is_present }
+  claim @is_reassignment_of(old self)
   claim if @is_anyone_present() {
     every piece in 0..@members.size { @covers(piece) }
   }
@@ -103,7 +129,7 @@ fn Roster.best_stand_in(self, piece: Size, weights: Matrix) -> Size? {
 // Takes pieces back from stand-ins if their owners have returned. This is only done between rounds,
 // so that a worker that comes and goes can't keep a piece from ever being finished.
 pub fn Roster.release_stand_ins(edit self) {
-  claim @members.size == old @members.size
+  claim @is_reassignment_of(old self)
   claim every piece in 0..@members.size {
     if (old self).covers(piece) { @covers(piece) }
   }
