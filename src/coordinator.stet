@@ -40,7 +40,9 @@ pub type Coordinator {
 pub fn Coordinator.new(take job: Frozen<Job>, poll_interval: Duration) -> Coordinator {
   require not job.inputs.is_empty(), poll_interval > 0s
   claim result.round.job == job
-  claim every member in result.roster.members { member.is_present and member.last_heard == 0s }
+  claim every member in result.roster.members {
+    member.is_present and member.last_heard == 0s and member.stored.is_empty()
+  }
 
   Coordinator { roster: Roster(job.pieces.size), round: Round(job, 0), poll_interval }
 }
@@ -61,7 +63,8 @@ pub fn Coordinator.poll(edit self, now: Duration) -> List<Request> {
 
   // A worker is taken to have left after 10 polls of silence, and for no other reason.
   claim every worker, before in old @roster.members {
-    @roster.members[worker].last_heard == before.last_heard
+    @roster.members[worker].stored == before.stored
+      and @roster.members[worker].last_heard == before.last_heard
       and @roster.members[worker].is_present
         == (before.is_present and before.last_heard >= now - @poll_interval * 10)
   }
@@ -72,6 +75,9 @@ pub fn Coordinator.poll(edit self, now: Duration) -> List<Request> {
       any worker, member in @roster.members { member.is_present and result[worker].asks_for(piece) }
     }
   }
+
+  // A piece's rows go with each order for it, unless that worker has said that it has them.
+  claim every worker, member in @roster.members { result[worker].is_workable_with(member.stored) }
 
   for worker in @roster.mark_departures(now - @poll_interval * polls_before_departure) {
     @log.push(Entry { time: now, note: :departed(worker) })
@@ -89,6 +95,7 @@ fn request_for(member: Member, round: Round) -> Request {
   require member.pieces.all(piece => piece < round.job.pieces.size)
   claim result.fits(round.job) and result.round == round.number
   claim every piece in member.pieces { round.has_answer(piece) or result.asks_for(piece) }
+  claim result.is_workable_with(member.stored)
 
   var orders = List<Order>()
   for piece in member.pieces {
@@ -108,7 +115,10 @@ pub fn Coordinator.receive(edit self, now: Duration, worker: Size, reply: Reply)
   // Any reply shows that its sender is there, and says nothing about the others.
   claim every other, member in @roster.members {
     if other == worker {
-      member.is_present and member.last_heard == now
+      member.is_present
+        and member.last_heard == now
+        and member.stored
+          == if reply is :holding(pieces) { pieces } else { (old @roster.members)[worker].stored }
     } else {
       member == Member { ..(old @roster.members)[other], pieces: member.pieces }
     }

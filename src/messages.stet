@@ -19,6 +19,11 @@ pub spec fn Request.asks_for(self, piece: Int) -> Bool {
   any order in @orders { order.piece == piece }
 }
 
+// Whether a worker with these pieces' rows would have all that it needs for this request.
+pub spec fn Request.is_workable_with(self, stored: [Size]) -> Bool {
+  every order in @orders { order.rows is not none or stored.has(order.piece) }
+}
+
 // A message fits a job if each matrix in it is what its label says.
 pub spec fn Request.fits(self, job: Job) -> Bool {
   job.is_input(@round, @input) and every order in @orders {

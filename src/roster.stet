@@ -22,7 +22,9 @@ pub data Placement { piece: Size, worker: Size }
 
 pub fn Roster.new(workers: Size) -> Roster {
   claim result.members.size == workers
-  claim every member in result.members { member.is_present and member.last_heard == 0s }
+  claim every member in result.members {
+    member.is_present and member.last_heard == 0s and member.stored.is_empty()
+  }
 
   Roster { members: List.filled_by(workers, owner => Member { pieces: [owner] }) }
 }

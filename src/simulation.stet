@@ -25,6 +25,15 @@ spec fn Event.fits(self, job: Job) -> Bool {
   }
 }
 
+// Whether the worker really has any rows that this event takes it to have.
+spec fn Event.suits(self, worker: Worker) -> Bool {
+  match self {
+    :request(request) => worker.can_work_on(request)
+    :reply(reply) => worker.bears_out(reply)
+    :work_done(_) => true
+  }
+}
+
 type Simulation {
   conditions: Conditions,
   coordinator: Coordinator,
@@ -36,6 +45,14 @@ type Simulation {
 }
   claim every worker in @workers { worker.fits(@coordinator.round.job) }
   claim every item in @agenda.items() { item.event.fits(@coordinator.round.job) }
+  // Whatever is lost or overtaken, no order reaches a worker that can't get at its rows.
+  claim @workers.size == @coordinator.roster.members.size
+  claim every worker, member in @coordinator.roster.members {
+    every piece in member.stored { @workers[worker].has_rows(piece) }
+  }
+  claim every item in @agenda.items() {
+    item.worker < @workers.size and item.event.suits(@workers[item.worker])
+  }
 
 pub fn run(job: Frozen<Job>, conditions: Conditions) -> Outcome {
   require not job.inputs.is_empty()
@@ -76,6 +93,7 @@ fn Simulation.step(edit self) {
 }
 
 fn Simulation.handle(edit self, worker: Size, event: Event) {
+  proved require worker < @workers.size and event.suits(@workers[worker])
   proved require event.fits(@coordinator.round.job)
   claim @coordinator.round.job == old @coordinator.round.job
 
@@ -100,15 +118,17 @@ fn Simulation.handle(edit self, worker: Size, event: Event) {
 }
 
 fn Simulation.send(edit self, worker: Size, message: Event) {
+  proved require worker < @workers.size and message.suits(@workers[worker])
   proved require message.fits(@coordinator.round.job)
-  claim @coordinator.round.job == old @coordinator.round.job
+  claim identical(@coordinator, old @coordinator) and identical(@workers, old @workers)
 
   for delay in @network.carry() { @schedule(delay, worker, message) }
 }
 
 fn Simulation.schedule(edit self, delay: Duration, worker: Size, event: Event) {
+  proved require worker < @workers.size and event.suits(@workers[worker])
   proved require event.fits(@coordinator.round.job)
-  claim @coordinator.round.job == old @coordinator.round.job
+  claim identical(@coordinator, old @coordinator) and identical(@workers, old @workers)
 
   @agenda.push(
     Scheduled { time: @now + delay, sequence: @scheduled_count, worker, event },

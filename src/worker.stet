@@ -11,6 +11,7 @@ pub type Worker {
   queue: List<Size> = [],      // Pieces to multiply in this round. It's working on the first.
   answers: List<Answer> = [],  // This round's, kept in case a reply is lost.
 }
+  claim every answer in @answers { answer.round == @round }
 
 pub data Task { round: Size, piece: Size }
 
@@ -18,6 +19,26 @@ pub spec fn Worker.fits(self, job: Job) -> Bool {
   (every piece, rows in @stored { job.is_piece(piece, rows) })
     and (if @input is some(input) { job.is_input(@round, input) })
     and every answer in @answers { answer.fits(job) }
+}
+
+pub spec fn Worker.has_rows(self, piece: Size) -> Bool { @stored.has(piece) }
+
+// Whether each order brings its piece's rows, or this worker has them already.
+pub spec fn Worker.can_work_on(self, request: Request) -> Bool {
+  every order in request.orders { order.rows is not none or @has_rows(order.piece) }
+}
+
+// Whether this worker has all the rows that the reply says it has.
+pub spec fn Worker.bears_out(self, reply: Reply) -> Bool {
+  if reply is :holding(pieces) {
+    every piece in pieces { @has_rows(piece) }
+  }
+}
+
+spec fn has_answer(replies: [Reply], round: Int, piece: Int) -> Bool {
+  any reply in replies {
+    reply is :answer(answer) and answer.round == round and answer.piece == piece
+  }
 }
 
 pub fn Worker.new() -> Worker {
@@ -30,13 +51,32 @@ pub fn Worker.new() -> Worker {
 pub fn Worker.task(self) -> Task? { Task { round: @round, piece: try @queue.first() } }
 
 pub fn Worker.receive(edit self, request: Request) -> List<Reply> {
+  proved require @can_work_on(request)
+  claim every piece: Size {
+    if (old self).has_rows(piece) { @has_rows(piece) }
+  }
+
+  claim every reply in result { @bears_out(reply) }
   claim every job: Job {
     if (old self).fits(job) and request.fits(job) {
       @fits(job) and every reply in result { reply.fits(job) }
     }
   }
 
-  for order in request.orders {
+  // It always replies. Unless the request is from an earlier round, no order is ignored.
+  claim not result.is_empty() and @round == max(old @round, request.round)
+  claim if request.round == @round {
+    every order in request.orders {
+      @queue.has(order.piece) or has_answer(result, @round, order.piece)
+    }
+  }
+
+  // Being asked again doesn't set its work back.
+  claim if @round == old @round { (old @queue).is_prefix_of(@queue) }
+
+  for done, order in request.orders {
+    invariant every i in 0..done { @has_rows(request.orders[i].piece) }
+
     if order.rows is some(rows) { @stored[order.piece] = rows }
   }
 
@@ -51,7 +91,11 @@ pub fn Worker.receive(edit self, request: Request) -> List<Reply> {
   if request.round < @round { return replies }
 
   @input = request.input
-  for order in request.orders {
+  for done, order in request.orders {
+    invariant every earlier in request.orders[..done] {
+      @queue.has(earlier.piece) or has_answer(replies, @round, earlier.piece)
+    }
+
     if @answers.first_where(answer => answer.piece == order.piece) is some(answer) {
       replies.push(:answer(answer))
     } else if @stored.has(order.piece) {
@@ -64,6 +108,9 @@ pub fn Worker.receive(edit self, request: Request) -> List<Reply> {
 
 pub fn Worker.finish_task(edit self) -> Answer {
   require @task() is not none
+  claim identical(@stored, old @stored)
+  claim (old self).task() == Task { round: result.round, piece: result.piece }
+  claim @queue == (old @queue)[1..]
   claim every job: Job {
     if (old self).fits(job) { @fits(job) and result.fits(job) }
   }
