@@ -4,7 +4,7 @@ import ./job { Job }
 import ./matrix { Matrix }
 import ./messages { Order, Reply, Request }
 import ./roster { Member, Roster }
-import ./round { Round, Verdict }
+import ./round { Round, Verdict, determine }
 
 // These are counted in polls that got no reply.
 const polls_before_departure = 10
@@ -124,12 +124,25 @@ pub fn Coordinator.receive(edit self, now: Duration, worker: Size, reply: Reply)
     }
   }
 
-  // An answer for this round is taken in at once, and nothing else touches the round.
-  claim if reply is :answer(answer) and answer.round == old @round.number {
-    @products.size == old @products.size + 1
-      or (@round.has_answer(answer.piece) and (old @round.answers).is_prefix_of(@round.answers))
+  // The first answer for a piece in this round is taken in at once. Nothing else touches the round.
+  claim if reply is :answer(answer) and (old @round).awaits(answer) {
+    if @products.size == old @products.size {
+      @round.answers == old @round.answers + [answer]
+    } else {
+      @products.size == old @products.size + 1 and (@is_finished() or @round.answers.is_empty())
+    }
   } else {
-    @products == old @products and @round.answers == old @round.answers
+    @products == old @products and identical(@round, old @round)
+  }
+
+  // Such an answer ends the round if, and only if, it and the earlier ones determine the product.
+  claim if reply is :answer(answer) and (old @round).awaits(answer) {
+    every row in 0..@round.job.block_height {
+      every column in 0..@round.job.inputs[answer.round].width {
+        (@products.size > old @products.size)
+          == determine(@round.job, answer.round, old @round.answers + [answer], row, column)
+      }
+    }
   }
 
   if @roster.hear_from(worker, now) { @log.push(Entry { time: now, note: :returned(worker) }) }

@@ -34,14 +34,25 @@ pub spec fn all_agree(job: Job, answers: [Answer], guess: Guess) -> Bool {
 }
 
 // Whether these answers leave only one possibility for what the blocks have at a position.
-pub spec fn Round.is_determined(self, row: Int, column: Int) -> Bool {
+pub spec fn determine(job: Job, round: Int, answers: [Answer], row: Int, column: Int) -> Bool {
+  require 0 <= round < job.inputs.size
+
   every guess: Guess {
-    if guess.row == row and guess.column == column and all_agree(@job, @answers, guess) {
-      every block in 0..@job.block_count() {
-        guess.at(block) == @job.truth(@number, row, column).at(block)
+    if guess.row == row and guess.column == column and all_agree(job, answers, guess) {
+      every block in 0..job.block_count() {
+        guess.at(block) == job.truth(round, row, column).at(block)
       }
     }
   }
+}
+
+pub spec fn Round.is_determined(self, row: Int, column: Int) -> Bool {
+  determine(@job, @number, @answers, row, column)
+}
+
+// Whether this is the first answer for its piece in this round.
+pub spec fn Round.awaits(self, answer: Answer) -> Bool {
+  answer.round == @number and every earlier in @answers { earlier.piece != answer.piece }
 }
 
 pub fn Round.new(take job: Frozen<Job>, number: Size) -> Round {
