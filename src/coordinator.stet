@@ -145,6 +145,13 @@ pub fn Coordinator.receive(edit self, now: Duration, worker: Size, reply: Reply)
     }
   }
 
+  // The log gains just what happened, at the time that the reply came.
+  claim @log
+    == old @log
+      + logged_if(not (old @roster.members)[worker].is_present, now, :returned(worker))
+      + judgment(old @round, now, worker, reply)
+      + logged_if(@products.size > old @products.size, now, :finished(old @round.number))
+
   if @roster.hear_from(worker, now) { @log.push(Entry { time: now, note: :returned(worker) }) }
 
   match reply {
@@ -164,4 +171,13 @@ pub fn Coordinator.receive(edit self, now: Duration, worker: Size, reply: Reply)
       }
     }
   }
+}
+
+spec fn logged_if(happened: Bool, time: Duration, note: Note) -> [Entry] {
+  if happened { [Entry { time, note }] } else { [] }
+}
+
+spec fn judgment(round: Round, time: Duration, worker: Size, reply: Reply) -> [Entry] {
+  :answer(answer) = reply else return []
+  [Entry { time, note: :judged(worker, answer.round, answer.piece, round.verdict_on(answer)) }]
 }

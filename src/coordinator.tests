@@ -36,6 +36,26 @@ test "it finishes without the slowest, whose answer doesn't count in the next ro
   expect coordinator.is_finished() and coordinator.printed() == ["3\n7\n", "12\n34\n"]
 }
 
+test "the log has each answer's verdict, and only a new answer ends the round" {
+  // Piece 3 is twice piece 2.
+  job = samples.job_of("1 2\n3 4", ["1\n1", "10\n1"], "1 0\n0 1\n2 3\n4 6")
+  var coordinator = Coordinator(Frozen.of(job), 10ms)
+  for at, piece in [2, 2, 3, 3, 0, 1] {
+    coordinator.receive(1ms * at, piece, :answer(answer_to(job, 0, piece)))
+  }
+
+  expect coordinator.printed() == ["3\n7\n"]
+  expect coordinator.log == [
+    Entry { time: 0ms, note: :judged(2, 0, 2, :new) },
+    Entry { time: 1ms, note: :judged(2, 0, 2, :repeated) },
+    Entry { time: 2ms, note: :judged(3, 0, 3, :redundant) },
+    Entry { time: 3ms, note: :judged(3, 0, 3, :repeated) },
+    Entry { time: 4ms, note: :judged(0, 0, 0, :new) },
+    Entry { time: 4ms, note: :finished(0) },
+    Entry { time: 5ms, note: :judged(1, 0, 1, :stale) },
+  ]
+}
+
 test "it sends a piece's rows until they've arrived, and asks for it until it's answered" {
   job = three_pieces()
   var coordinator = Coordinator(Frozen.of(job), 10ms)

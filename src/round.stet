@@ -55,6 +55,20 @@ pub spec fn Round.awaits(self, answer: Answer) -> Bool {
   answer.round == @number and every earlier in @answers { earlier.piece != answer.piece }
 }
 
+// Whether the answers so far leave a possibility that this one rules out.
+pub spec fn Round.is_narrowed_by(self, answer: Answer) -> Bool {
+  any guess: Guess {
+    all_agree(@job, @answers, guess) and not agrees(@job, answer, guess)
+  }
+}
+
+// The verdict that an answer deserves, if it's the next to arrive.
+pub spec fn Round.verdict_on(self, answer: Answer) -> Verdict {
+  if answer.round != @number { return :stale }
+  if not @awaits(answer) { return :repeated }
+  if @is_narrowed_by(answer) { :new } else { :redundant }
+}
+
 pub fn Round.new(take job: Frozen<Job>, number: Size) -> Round {
   require number < job.inputs.size
   claim result.job == job and result.number == number and result.answers.is_empty()
@@ -71,6 +85,7 @@ pub fn Round.is_complete(self) -> Bool { @decoder.is_complete() }
 pub fn Round.add(edit self, answer: Answer) -> Verdict {
   proved require answer.fits(@job)
   claim @job == old @job and @number == old @number
+  claim result == (old self).verdict_on(answer)
   claim (result is :stale) == (answer.round != @number)
   claim (result is :repeated) == (answer.round == @number and (old self).has_answer(answer.piece))
   claim @answers == if result is :new | :redundant { old @answers + [answer] } else { old @answers }
@@ -94,6 +109,10 @@ pub fn Round.add(edit self, answer: Answer) -> Verdict {
 
   if answer.round != @number { return :stale }
   if @has_answer(answer.piece) { return :repeated }
+
+  // Some guess is always possible: outside the matrix, everything is 0.
+  spec outside = Guess { row: -1, column: -1, values: [] }
+  prove all_agree(@job, @answers, outside)
 
   is_new =
     @decoder.add(Equation { weights: @job.weights.rows[answer.piece], values: answer.values })
