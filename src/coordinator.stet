@@ -19,6 +19,15 @@ pub type Note =
 
 pub data Entry { time: Duration, note: Note }
 
+// When each round ended, going by the log.
+pub spec fn finish_times(log: [Entry]) -> [Duration] {
+  log.filter(entry => entry.note is :finished(_)).map(entry => entry.time)
+}
+
+spec fn departure_count(log: [Entry]) -> Int { log.count(entry => entry.note is :departed(_)) }
+
+spec fn placement_count(log: [Entry]) -> Int { log.count(entry => entry.note is :placed(_, _)) }
+
 pub type Coordinator {
   pub readonly round: Round,
   pub readonly roster: Roster,
@@ -29,6 +38,7 @@ pub type Coordinator {
 }
   claim @roster.members.size == @round.job.pieces.size
   claim every number, product in @products { @round.job.is_result(number, product) }
+  claim finish_times(@log).size == @products.size
   // It never stays in a round whose answers are enough, unless that was the last.
   claim if @round.is_complete() {
     @products.size == @round.job.inputs.size
@@ -78,6 +88,16 @@ pub fn Coordinator.poll(edit self, now: Duration) -> List<Request> {
 
   // A piece's rows go with each order for it, unless that worker has said that it has them.
   claim every worker, member in @roster.members { result[worker].is_workable_with(member.stored) }
+
+  // The log gains an entry for each departure and each placement, and nothing else.
+  claim (old @log).is_prefix_of(@log)
+  claim every entry in @log[old @log.size..] {
+    entry.time == now and entry.note is :departed(_) | :placed(_, _)
+  }
+
+  claim departure_count(@log) == departure_count(old @log) + @roster.gone_since(old @roster).size
+  claim placement_count(@log)
+    == placement_count(old @log) + @roster.workload() - (old @roster).workload()
 
   for worker in @roster.mark_departures(now - @poll_interval * polls_before_departure) {
     @log.push(Entry { time: now, note: :departed(worker) })

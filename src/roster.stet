@@ -36,6 +36,16 @@ pub fn Roster.covers(self, piece: Size) -> Bool {
 
 pub fn Roster.is_anyone_present(self) -> Bool { @members.any(member => member.is_present) }
 
+// How many pieces the workers have between them, counting the stand-ins' too.
+pub spec fn Roster.workload(self) -> Int { @members.sum(member => member.pieces.size) }
+
+pub spec fn Roster.gone_since(self, before: Roster) -> [Int] {
+  require @members.size == before.members.size
+
+  range_list(0, @members.size)
+    .filter(worker => before.members[worker].is_present and not @members[worker].is_present)
+}
+
 // Whether the two differ at most in who is to multiply which pieces.
 pub spec fn Roster.is_reassignment_of(self, before: Roster) -> Bool {
   @members.size == before.members.size and every worker, member in @members {
@@ -98,6 +108,10 @@ pub fn Roster.place_replacements(edit self, weights: Matrix) -> List<Placement> 
   claim if @is_anyone_present() {
     every piece in 0..@members.size { @covers(piece) }
   }
+
+  // It returns just the placements that it made, and each was needed.
+  claim @workload() == (old self).workload() + result.size
+  claim every placement in result { not (old self).covers(placement.piece) }
 
   var placements = List<Placement>()
   for piece in 0..weights.height() {

@@ -1,6 +1,6 @@
 // Runs a coordinator and its workers on a simulated clock and network.
 import ./conditions { Conditions }
-import ./coordinator { Coordinator, Entry }
+import ./coordinator { Coordinator, Entry, finish_times }
 import ./job { Job }
 import ./matrix { Matrix }
 import ./messages { Reply, Request }
@@ -57,6 +57,7 @@ type Simulation {
 pub fn run(job: Frozen<Job>, conditions: Conditions) -> Outcome {
   require not job.inputs.is_empty()
   claim every round, product in result.products { job.is_result(round, product) }
+  claim finish_times(result.log).size == result.products.size
 
   var simulation = Simulation {
     conditions,
@@ -139,8 +140,17 @@ fn Simulation.schedule(edit self, delay: Duration, worker: Size, event: Event) {
 
 // How long each finished round took, from the end of the one before.
 pub fn Outcome.waits(self) -> List<Duration> {
+  spec ends = finish_times(@log)
+  claim result.size == ends.size
+  claim every round, wait in result { wait == ends[round] - (ends.get(round - 1) else 0s) }
+
   var waits = List<Duration>(), start = 0s
-  for entry in @log {
+  for done, entry in @log {
+    spec so_far = finish_times(@log[..done])
+
+    invariant waits.size == so_far.size and start == (so_far.last() else 0s)
+    invariant every round, wait in waits { wait == so_far[round] - (so_far.get(round - 1) else 0s) }
+
     if entry.note is :finished(_) { waits.push(entry.time - replace(edit start, entry.time)) }
   }
 
