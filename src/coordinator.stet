@@ -24,6 +24,10 @@ pub spec fn finish_times(log: [Entry]) -> [Duration] {
   log.filter(entry => entry.note is :finished(_)).map(entry => entry.time)
 }
 
+pub spec fn new_answer_count(log: [Entry]) -> Int {
+  log.count(entry => entry.note is :judged(_, _, _, :new))
+}
+
 spec fn departure_count(log: [Entry]) -> Int { log.count(entry => entry.note is :departed(_)) }
 
 spec fn placement_count(log: [Entry]) -> Int { log.count(entry => entry.note is :placed(_, _)) }
@@ -39,9 +43,11 @@ pub type Coordinator {
   claim @roster.members.size == @round.job.pieces.size
   claim every number, product in @products { @round.job.is_result(number, product) }
   claim finish_times(@log).size == @products.size
+  // Each earlier round counted one answer as new for each block, and no more.
+  claim new_answer_count(@log) == @round.number * @round.job.block_count() + @round.rank()
   // It never stays in a round whose answers are enough, unless that was the last.
   claim if @round.is_complete() {
-    @products.size == @round.job.inputs.size
+    @products.size == @round.job.inputs.size and @products.size == @round.number + 1
   } else {
     @products.size == @round.number
   }
@@ -181,10 +187,12 @@ pub fn Coordinator.receive(edit self, now: Duration, worker: Size, reply: Reply)
       @log.push(Entry { time: now, note: :judged(worker, answer.round, answer.piece, verdict) })
 
       product = @round.product() else return
+      prove @round.rank() == @round.job.block_count()
       @products.push(product)
       @log.push(Entry { time: now, note: :finished(@round.number) })
 
       if @products.size < @round.job.inputs.size {
+        prove new_answer_count(@log) == @products.size * @round.job.block_count()
         @round = Round(@round.job, @products.size)
         @roster.release_stand_ins()
         @next_poll = now

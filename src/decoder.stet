@@ -30,17 +30,24 @@ spec fn all_allow(pivots: [Equation?], guess: Guess) -> Bool {
 // Whether this guess is still possible, given the equations that have been added.
 pub spec fn Decoder.allows(self, guess: Guess) -> Bool { all_allow(@pivots, guess) }
 
+// How many of the equations were new information.
+pub spec fn Decoder.rank(self) -> Int { @pivots.count(pivot => pivot is not none) }
+
 pub fn Decoder.new(blocks: Size, height: Size, width: Size) -> Decoder {
   claim result.block_count() == blocks and result.height == height and result.width == width
   claim every guess: Guess { result.allows(guess) }
-  claim result.is_complete() == (blocks == 0)
+  claim result.is_complete() == (blocks == 0) and result.rank() == 0
 
   Decoder { height, width, pivots: List.filled_by(blocks, _ => none) }
 }
 
 pub fn Decoder.block_count(self) -> Size { @pivots.size }
 
-pub fn Decoder.is_complete(self) -> Bool { @pivots.all(pivot => pivot is not none) }
+pub fn Decoder.is_complete(self) -> Bool {
+  claim result == (@rank() == @block_count())
+
+  @pivots.all(pivot => pivot is not none)
+}
 
 // Returns true if the equation is new information. Panics if it contradicts the others.
 pub fn Decoder.add(edit self, take equation: Equation) -> Bool {
@@ -54,6 +61,7 @@ pub fn Decoder.add(edit self, take equation: Equation) -> Bool {
 
   // An equation counts only if it rules out something that was still possible.
   claim if not result { identical(self, old self) }
+  claim @rank() == (old self).rank() + Int(result)
   claim every guess: Guess {
     if result and (old self).allows(guess) {
       any other: Guess {
@@ -123,6 +131,7 @@ fn insert_pivot(
   }
 
   claim is_reduced(pivots, height, width)
+  claim pivots.count(slot => slot is not none) == (old pivots).count(slot => slot is not none) + 1
   claim every guess: Guess {
     all_allow(pivots, guess) == (all_allow(old pivots, guess) and pivot.allows(guess))
   }

@@ -69,10 +69,12 @@ pub spec fn Round.verdict_on(self, answer: Answer) -> Verdict {
   if @is_narrowed_by(answer) { :new } else { :redundant }
 }
 
+pub spec fn Round.rank(self) -> Int { @decoder.rank() }
+
 pub fn Round.new(take job: Frozen<Job>, number: Size) -> Round {
   require number < job.inputs.size
   claim result.job == job and result.number == number and result.answers.is_empty()
-  claim not result.is_complete()
+  claim not result.is_complete() and result.rank() == 0
 
   decoder = Decoder(job.block_count(), job.block_height, job.inputs[number].width)
   Round { job, number, answers: [], decoder }
@@ -92,6 +94,7 @@ pub fn Round.add(edit self, answer: Answer) -> Verdict {
 
   // Only a new answer brings the end of the round any closer.
   claim if result is not :new { identical(@decoder, old @decoder) }
+  claim @rank() == (old self).rank() + Int(result is :new)
 
   // A redundant answer rules nothing out, and a new one does.
   claim every guess: Guess {

@@ -1,6 +1,6 @@
 // Runs a coordinator and its workers on a simulated clock and network.
 import ./conditions { Conditions }
-import ./coordinator { Coordinator, Entry, finish_times }
+import ./coordinator { Coordinator, Entry, finish_times, new_answer_count }
 import ./job { Job }
 import ./matrix { Matrix }
 import ./messages { Reply, Request }
@@ -58,6 +58,9 @@ pub fn run(job: Frozen<Job>, conditions: Conditions) -> Outcome {
   require not job.inputs.is_empty()
   claim every round, product in result.products { job.is_result(round, product) }
   claim finish_times(result.log).size == result.products.size
+  claim if result.products.size == job.inputs.size {
+    new_answer_count(result.log) == job.inputs.size * job.block_count()
+  }
 
   var simulation = Simulation {
     conditions,
