@@ -49,6 +49,55 @@ test "what it prints is the textbook's product" (
   })
 }
 
+// What the table's row with this label says for combined pieces, and then for copies.
+fn table_row(stdout: Str, label: Str) -> List<Text> {
+  line = stdout.lines().first_where(each => each.starts_with("{label}  ")) else panic("no such row")
+  line[label.size..].words().filter(word => word != "ms").map(word => "{word}")
+}
+
+// A search of the command's weights found this: workers 39 and 59 weigh blocks 13 and 37 alike. So
+// given the other 35 blocks, either's answer follows from the other's. Everyone else leaves.
+test "a redundant combination is counted as one, and the round waits for more" with scenarios {
+  leaving = [13, 37, 38] + List.filled_by(19, at => 40 + at)
+  options = "--workers 59 --blocks 37 --slow 0 --loss 0 --late 0 --repeat 0 --seed 2 --timeline"
+  left = samples.filled(40, 2, [3, -1, 4, 1, -5, 9, 2])
+  with_tool(() => {
+    write_file("tall", matrix_text.format(left))
+    result = run_command("tall y {options} {leaving.map(worker => "--leave {worker}=1").join(" ")}")
+    expect result.exit_code == 0
+
+    // It's the 37th piece to be answered, so merely counting them would end the round here.
+    firsts = result.stdout.lines().filter(line => not line.ends_with(": repeated"))
+    expect firsts[36] == "130.1 ms  worker 39 answers for piece 39 of round 1: redundant"
+    expect result.stdout.contains(
+      "Product 1\n{samples.plain_product(left, samples.of("10 0\n1 1"))}\n"
+    )
+    expect table_row(result.stdout, "New answers")[0] == "37"
+    expect table_row(result.stdout, "Redundant answers")[0] == "1"
+    expect result.stdout.contains(
+      ": new\n{table_row(result.stdout, "Round 1")[0]} ms  round 1 is finished\n"
+    )
+  })
+}
+
+test "the table's counts are those of the timeline" (workers: Side, seed: u16) with scenarios {
+  with_tool(() => {
+    faults = "--loss 60 --repeat 30 --late 30"
+    stdout =
+      run_command("a x --rounds 5 --workers {workers} --seed {seed} {faults} --timeline").stdout
+    for (label, words) in [
+      ("New answers", ": new\n"),
+      ("Repeated answers", ": repeated\n"),
+      ("Redundant answers", ": redundant\n"),
+      ("Answers from earlier rounds", ": stale\n"),
+      ("Departures suspected", " seems to have left\n"),
+      ("Replacements placed", " goes to worker "),
+    ] {
+      expect table_row(stdout, label)[0] == "{stdout.count(words)}"
+    }
+  })
+}
+
 test "with no extra workers, the two schemes are the same run" with scenarios {
   with_tool(() => {
     stdout = run_command("a x --rounds 9 --workers 3 --blocks 3 --leave 2=4 --summary").stdout

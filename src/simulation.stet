@@ -62,20 +62,27 @@ pub fn run(job: Frozen<Job>, conditions: Conditions) -> Outcome {
     new_answer_count(result.log) == job.inputs.size * job.block_count()
   }
 
-  var simulation = Simulation {
-    conditions,
-    coordinator: Coordinator(job, conditions.poll_interval()),
-    workers: List.filled(job.pieces.size, Worker()),
-    network: conditions.network(),
-  }
-
+  var simulation = Simulation(job, conditions)
   while not simulation.is_over() {
     invariant simulation.coordinator.round.job == job
 
     simulation.step()
   }
 
-  Outcome { products: simulation.coordinator.products, log: simulation.coordinator.log }
+  simulation.outcome()
+}
+
+fn Simulation.new(job: Frozen<Job>, conditions: Conditions) -> Simulation {
+  Simulation {
+    conditions,
+    coordinator: Coordinator(job, conditions.poll_interval()),
+    workers: List.filled(job.pieces.size, Worker()),
+    network: conditions.network(),
+  }
+}
+
+fn Simulation.outcome(take self) -> Outcome {
+  Outcome { products: @coordinator.products, log: @coordinator.log }
 }
 
 fn Simulation.is_over(self) -> Bool {

@@ -1,6 +1,9 @@
 import ./conditions { Departure }
+import ./coordinator { Note }
 import ./matrix_text
+import ./messages { Answer }
 import ./network { Faults }
+import ./number { Number }
 import ./round { Verdict }
 import ./samples { Cells, Side }
 import ./scheme { Scheme }
@@ -75,6 +78,90 @@ test "a long, rough run meets every verdict, and still gets every product" {
   }
 
   expect outcome.log.any(entry => entry.note is :returned(_))
+}
+
+// Judges answers by their weights alone, with determinants, and writes the log that they deserve.
+type Referee {
+  weights: List<List<Int>>,
+  round: Size = 0,
+  answered: List<Size> = [],
+  log: List<Entry> = [],
+}
+
+fn Referee.rank(self) -> Int {
+  samples.plain_rank(@answered.map(piece => @weights[piece]), @weights[0].size)
+}
+
+fn Referee.judge(edit self, answer: Answer) -> Verdict {
+  if answer.round != @round { return :stale }
+  if @answered.has(answer.piece) { return :repeated }
+  before = @rank()
+  @answered.push(answer.piece)
+  if @rank() > before { :new } else { :redundant }
+}
+
+fn Referee.see(edit self, time: Duration, worker: Size, answer: Answer) {
+  note: Note = :judged(worker, answer.round, answer.piece, @judge(answer))
+  @log.push(Entry { time, note })
+  if @rank() == @weights[0].size {
+    @log.push(Entry { time, note: :finished(@round) })
+    @round += 1
+    @answered.clear()
+  }
+}
+
+type Weight = Int where -2 <= it <= 2
+
+// Runs three blocks and these combinations of them on a rough network. A referee sees each answer
+// as it comes due, and has to agree with the coordinator.
+fn refereed_run(combinations: [[Weight; 3]], rounds: Size, seed: Int) -> Outcome {
+  var weights: List<List<Int>> = [[1, 0, 0], [0, 1, 0], [0, 0, 1]]
+  for row in combinations { weights.push(row.map(weight => Int(weight))) }
+  job = Frozen.of(
+    Job(
+      Frozen.of(samples.of("3 -1\n4 1\n-5 9\n2 6")),
+      List.filled_by(rounds, round => Frozen.of(samples.filled(2, 1, [round, 7]))),
+      Matrix(3, weights.map(row => row.map(weight => Number(weight)))),
+    )
+  )
+
+  faults = Faults { delay: 5ms, loss: 30, repeat: 30, late: 30 }
+  var simulation = Simulation(job, Conditions { ..calm(seed), faults, slow: 40 })
+  var referee = Referee { weights }
+  while not simulation.is_over() {
+    if simulation.agenda.peek() is some(due) and due.time < simulation.coordinator.next_poll {
+      if due.event is :reply(:answer(answer)) { referee.see(due.time, due.worker, answer) }
+    }
+
+    before = simulation.now
+    simulation.step()
+    expect simulation.now >= before
+  }
+
+  outcome = simulation.outcome()
+  expect outcome.log.filter(entry => entry.note is :judged(_, _, _, _) | :finished(_))
+    == referee.log
+  expect has_every_product(outcome, job)
+  outcome
+}
+
+// The command's own weights are large, so they hardly ever give a redundant combination.
+test "with small weights, each verdict and each round's end is the referee's" (
+  combinations: [[Weight; 3]; 3],
+  seed: Int,
+) {
+  _ = refereed_run(combinations, 3, seed)
+}
+
+test "a combination that follows from other answers is redundant, whichever of them comes last" {
+  // The third is the sum of the other two, and none is a multiple of another piece. A given piece
+  // may be redundant in only one round of 60.
+  outcome = refereed_run([[1, 1, 0], [0, 1, 2], [1, 2, 2]], 300, 1)
+  for piece in 0..6 {
+    expect outcome.log.any(
+      entry => entry.note is :judged(_, _, judged, :redundant) and judged == piece
+    )
+  }
 }
 
 test "only duplication has to wait for a replacement when both holders of a block leave" {
