@@ -15,7 +15,8 @@
 3. A repeated reply or a redundant combination never counts as new information.
 4. A reply from an earlier round never counts toward this one.
 5. When a worker leaves, its pieces go to workers that are still there, so I get my product as long
-   as one worker can be reached.
+   as one worker remains, unless 1,000 polls in a row bring no reply from anyone. Heavy loss can do
+   that even if nobody has left.
 6. The comparison is fair: both schemes get the same slow workers and the same departures.
 
 ## Other rules

@@ -36,8 +36,13 @@ Here workers 1 and 7 leave as round 2 begins. Under duplication, they had the on
     Duplication waited 4.11 times as long.
 
 `--timeline` lists each answer, departure and replacement. `--help` has the options for the workers
-and the network. The exit code is 1 if no worker could be reached, 2 for a bad file or option, and 3
+and the network. The exit code is 1 if the coordinator gave up, 2 for a bad file or option, and 3
 if output was lost.
+
+**One remaining worker is enough, if its replies get through.** The coordinator gives up after 1,000
+polls in a row with no reply from anyone, since it can't tell that from everyone having left. A poll
+and its reply both have to survive the network. With one worker and one round, all of seeds 1 to 50
+finish at `--loss 90`, but 11 give up at `--loss 97`.
 
 **The waits are simulated.** A piece takes about 100 ms whatever its size, a message's size doesn't
 slow it, and the coordinator's own work is free, which flatters combined pieces. In real time, on

@@ -66,6 +66,9 @@ pub fn Coordinator.new(take job: Frozen<Job>, poll_interval: Duration) -> Coordi
 pub fn Coordinator.is_finished(self) -> Bool { @products.size == @round.job.inputs.size }
 
 pub fn Coordinator.has_given_up(self, now: Duration) -> Bool {
+  claim result
+    == every member in @roster.members { member.last_heard < now - @poll_interval * 1000 }
+
   cutoff = now - @poll_interval * polls_before_giving_up
   @roster.members.all(member => member.last_heard < cutoff)
 }

@@ -62,6 +62,9 @@ pub fn run(job: Frozen<Job>, conditions: Conditions) -> Outcome {
     new_answer_count(result.log) == job.inputs.size * job.block_count()
   }
 
+  // It stops short for no reason but a long silence.
+  claim if result.products.size < job.inputs.size { last Coordinator.has_given_up returned true }
+
   var simulation = Simulation(job, conditions)
   while not simulation.is_over() {
     invariant simulation.coordinator.round.job == job

@@ -2,7 +2,7 @@ import ./conditions { Departure }
 import ./coordinator { Note }
 import ./matrix_text
 import ./messages { Answer }
-import ./network { Faults }
+import ./network { Faults, Percent }
 import ./number { Number }
 import ./round { Verdict }
 import ./samples { Cells, Side }
@@ -80,6 +80,12 @@ test "a long, rough run meets every verdict, and still gets every product" {
   expect outcome.log.any(entry => entry.note is :returned(_))
 }
 
+// What should happen next, or none if that's a poll.
+fn Simulation.due(self) -> Scheduled? {
+  first = try @agenda.unordered().min_by(item => (item.time, item.sequence))
+  if first.time < @coordinator.next_poll { first } else { none }
+}
+
 // Judges answers by their weights alone, with determinants, and writes the log that they deserve.
 type Referee {
   weights: List<List<Int>>,
@@ -129,8 +135,8 @@ fn refereed_run(combinations: [[Weight; 3]], rounds: Size, seed: Int) -> Outcome
   var simulation = Simulation(job, Conditions { ..calm(seed), faults, slow: 40 })
   var referee = Referee { weights }
   while not simulation.is_over() {
-    if simulation.agenda.peek() is some(due) and due.time < simulation.coordinator.next_poll {
-      if due.event is :reply(:answer(answer)) { referee.see(due.time, due.worker, answer) }
+    if simulation.due() is some(due) and due.event is :reply(:answer(answer)) {
+      referee.see(due.time, due.worker, answer)
     }
 
     before = simulation.now
@@ -182,4 +188,37 @@ test "it gives up if nobody can be reached, and keeps the rounds that it finishe
     ..calm(1),
     faults: Faults { ..no_faults, loss: 100 },
   }).products.is_empty()
+}
+
+fn lone_worker_job() -> Frozen<Job> { Frozen.of(samples.job_of("1 2\n3 4", ["10\n1"], "1")) }
+
+// Returns whether a lone worker that never leaves gets its product through.
+fn gets_through(loss: Percent, seed: Int) -> Bool {
+  // These are the command's defaults, which give a poll every 50 ms.
+  faults = Faults { delay: 5ms, loss, repeat: 5, late: 5 }
+  var simulation = Simulation(lone_worker_job(), Conditions { ..calm(seed), faults, slow: 20 })
+  var last_reply = 0s
+  while not simulation.is_over() {
+    expect simulation.now - last_reply <= 50ms * 1000
+    if simulation.due() is some(due) and due.event is :reply(_) { last_reply = due.time }
+    simulation.step()
+  }
+
+  silence = simulation.now - last_reply
+  has_product = has_every_product(simulation.outcome(), lone_worker_job())
+  expect has_product == (silence <= 50ms * 1000)
+  has_product
+}
+
+test "heavy loss only costs the product if it silences a thousand polls in a row" {
+  seeds = List.filled_by(50, at => at + 1)
+  expect seeds.all(seed => gets_through(90, seed))
+  expect seeds.count(seed => not gets_through(97, seed)) == 11
+}
+
+test "a worker that's busy for thousands of polls is neither replaced nor given up on" {
+  conditions = Conditions { ..calm(1), slow: 100, slowdown: 1000 }
+  outcome = run(lone_worker_job(), conditions)
+  expect outcome.waits()[0] > 2000 * conditions.poll_interval()
+  expect outcome.log.map(entry => entry.note) == [:judged(0, 0, 0, :new), :finished(0)]
 }
