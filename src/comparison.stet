@@ -18,6 +18,13 @@ pub data Comparison { combined: Outcome, duplicated: Outcome }
 pub fn compare(plan: Plan) -> Comparison {
   claim is_exact(result.combined, plan) and is_exact(result.duplicated, plan)
 
+  // Each scheme gets the plan's workers and blocks, and the same slowness and departures.
+  claim before simulation.run(job, conditions) {
+    job.pieces.size == plan.workers
+      and job.block_count() == plan.blocks
+      and conditions == plan.conditions
+  }
+
   Comparison { combined: run(plan, :combined), duplicated: run(plan, :duplicated) }
 }
 

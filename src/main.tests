@@ -1,6 +1,8 @@
 // These tests run the real main on a simulated machine.
 import server/scenarios { CommandResult, run_command, start_command, write_file }
 import ./samples { Cells, Side }
+import ./scheme { Scheme }
+import ./timing_model
 
 fn with_tool(scene: fn()) {
   files = [("a", "1 2\n3 4\n5 6\n"), ("x", "1\n-1\n"), ("y", "10 0\n1 1\n"), ("bad", "1 x\n")]
@@ -95,6 +97,32 @@ test "the table's counts are those of the timeline" (workers: Side, seed: u16) w
     ] {
       expect table_row(stdout, label)[0] == "{stdout.count(words)}"
     }
+  })
+}
+
+fn printed_ms(time: Duration) -> Text { (time.float_seconds() * 1000.0).to_fixed(1) }
+
+test "on a perfect network, it prints the model's waits for both schemes" (seed: u16)
+    with scenarios {
+  options = "--rounds 3 --workers 5 --slow 40 --slowdown 3 --leave 1=2 --leave 4=3 --seed {seed}"
+  conditions = Conditions {
+    seed,
+    faults: Faults { delay: 0s, loss: 0, repeat: 0, late: 0 },
+    slow: 40,
+    slowdown: 3,
+    departures: [Departure { worker: 0, round: 1 }, Departure { worker: 3, round: 2 }],
+  }
+
+  both =
+    [Scheme.combined, :duplicated].map(scheme => timing_model.waits(scheme, 5, 3, 3, conditions))
+  with_tool(() => {
+    stdout = run_command("a x {options} --delay 0s --loss 0 --repeat 0 --late 0").stdout
+    for round in 0..3 {
+      expect table_row(stdout, "Round {round + 1}") == both.map(waits => printed_ms(waits[round]))
+    }
+
+    expect table_row(stdout, "Total wait")
+      == both.map(waits => printed_ms(waits[0] + waits[1] + waits[2]))
   })
 }
 

@@ -62,6 +62,9 @@ pub fn run(job: Frozen<Job>, conditions: Conditions) -> Outcome {
     new_answer_count(result.log) == job.inputs.size * job.block_count()
   }
 
+  claim before Conditions.work_time(used, _, _) { used == conditions }
+  claim before Conditions.has_left(used, _, _) { used == conditions }
+
   // It stops short for no reason but a long silence.
   claim if result.products.size < job.inputs.size { last Coordinator.has_given_up returned true }
 

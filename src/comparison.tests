@@ -1,0 +1,54 @@
+import ./conditions { Departure, Slowdown }
+import ./network { Faults, Percent }
+import ./samples
+import ./timing_model
+
+const no_faults = Faults { delay: 0s, loss: 0, repeat: 0, late: 0 }
+const rounds = 4
+
+fn expect_modeled_waits(workers: Size, blocks: Size, conditions: Conditions) {
+  matrix = Frozen.of(samples.filled(12, 2, [3, -1, 4, 1, -5, 9, 2]))
+  inputs = List.filled_by(rounds, round => Frozen.of(samples.filled(2, 1, [round, 7])))
+  both = compare(Plan { matrix, inputs, workers, blocks, conditions })
+  expect both.combined.waits() == timing_model.waits(:combined, workers, blocks, rounds, conditions)
+  expect both.duplicated.waits()
+    == timing_model.waits(:duplicated, workers, blocks, rounds, conditions)
+}
+
+test "at each size up to 12 workers, both schemes lose the same holders of a block" {
+  for workers in 1..=12 {
+    for blocks in 1..=workers {
+      departures: List<Departure> = [
+        Departure { worker: 0, round: 1 },
+        Departure { worker: blocks % workers, round: 2 },
+      ]
+      seed = workers * 100 + blocks
+      expect_modeled_waits(workers, blocks, Conditions {
+        seed,
+        faults: no_faults,
+        slow: 30,
+        slowdown: 10,
+        departures,
+      })
+    }
+  }
+}
+
+type Dozen = Int where 1 <= it <= 12
+
+test "whoever leaves, both schemes' waits are what one set of speeds and departures gives" (
+  sizes: (Dozen, Dozen),
+  seed: Int,
+  slow: Percent,
+  slowdown: Dozen,
+  leaving: List<(u8, u8)>,
+) {
+  workers = max(sizes.0, sizes.1)
+  departures = leaving.map(((worker, round)) => Departure {
+    worker: Int(worker) % workers,
+    round: Int(round) % rounds,
+  })
+
+  conditions = Conditions { seed, faults: no_faults, slow, slowdown, departures }
+  expect_modeled_waits(workers, min(sizes.0, sizes.1), conditions)
+}

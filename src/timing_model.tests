@@ -1,0 +1,102 @@
+// The waits that the rules in NOTES.md give on a perfect network. There are no messages or matrices
+// here, and all that it shares with the program is the workers' speeds.
+import ./conditions { Conditions }
+import ./scheme { Scheme }
+
+const poll_interval = 35ms
+
+type Model {
+  scheme: Scheme,
+  blocks: Size,
+  conditions: Conditions,
+  pieces: List<List<Int>>,  // Each worker's, in the order that it multiplies them.
+  last_heard: List<Duration>,
+}
+
+// Stops at the first round that everyone has left.
+pub fn waits(
+  scheme: Scheme,
+  workers: Size,
+  blocks: Size,
+  rounds: Size,
+  conditions: Conditions,
+) -> List<Duration> {
+  var model = Model {
+    scheme,
+    blocks,
+    conditions,
+    pieces: List.filled_by(workers, worker => [worker]),
+    last_heard: List.filled(workers, 0s),
+  }
+
+  var all_waits = List<Duration>(), start = 0s
+  for round in 0..rounds {
+    remaining = model.workers().filter(worker => {
+      conditions.departures.all(leaver => leaver.worker != worker or leaver.round > round)
+    })
+
+    if remaining.is_empty() { break }
+    end = model.finish_round(round, start, remaining)
+    all_waits.push(end - start)
+    start = end
+  }
+
+  all_waits
+}
+
+fn Model.workers(self) -> List<Int> { List.filled_by(@pieces.size, worker => worker) }
+
+// Returns when the round ends.
+fn Model.finish_round(edit self, round: Size, start: Duration, remaining: [Int]) -> Duration {
+  var now = start, busy_until = List.filled(@pieces.size, start), done_at = Map<Int, Duration>()
+  loop {
+    @replace_silent(now)
+    for worker in remaining {
+      @last_heard[worker] = now
+      for piece in @pieces[worker].filter(piece => not done_at.has(piece)) {
+        busy_until[worker] = max(busy_until[worker], now) + @conditions.work_time(worker, round)
+        done_at[piece] = busy_until[worker]
+      }
+    }
+
+    now += poll_interval
+    if @enough_at(done_at) is some(end) and end < now {
+      // An answer shows that its sender is there, just as a reply to a poll does.
+      for worker in remaining {
+        for piece in @pieces[worker].filter(piece => done_at[piece] <= end) {
+          @last_heard[worker] = max(@last_heard[worker], done_at[piece])
+        }
+      }
+
+      return end
+    }
+  }
+}
+
+fn Model.replace_silent(edit self, now: Duration) {
+  present = @workers().filter(worker => now - @last_heard[worker] <= poll_interval * 10)
+  for piece in @workers() {
+    if present.any(worker => @pieces[worker].has(piece)) { continue }
+    stand_in = present.min_by(worker => {
+      (@pieces[worker].any(other => @content(other) == @content(piece)), @pieces[worker].size)
+    }) else panic("someone remains")
+
+    @pieces[stand_in].push(piece)
+  }
+}
+
+// Copies have the same content. At the sizes that are tested, any other pieces are independent.
+fn Model.content(self, piece: Int) -> Int {
+  if @scheme is :duplicated { piece % @blocks } else { piece }
+}
+
+// When there will be as many different answers as blocks.
+fn Model.enough_at(self, done_at: Map<Int, Duration>) -> Duration? {
+  done_at.values().sorted().first_where(time => {
+    Set.of(done_at.filter_map((piece, done) => if done <= time {
+      @content(piece)
+    } else {
+      none
+    })).size >= @blocks
+  })
+}
