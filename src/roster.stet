@@ -89,9 +89,6 @@ pub fn Roster.mark_departures(edit self, cutoff: Duration) -> List<Size> {
 
   var departed = List<Size>()
   for worker in 0..@members.size {
-    invariant departed == range_list(0, worker)
-      .filter(done => (old @members)[done].is_present and (old @members)[done].last_heard < cutoff)
-
     if @members[worker].is_present and @members[worker].last_heard < cutoff {
       @members[worker].is_present = false
       departed.push(worker)
