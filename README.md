@@ -56,10 +56,11 @@ assume the claims of the standard library and its big integers.
 | Rule | Proved | Only tested |
 |-|-|-|
 | The product is exact | Every product that a run recovers, through the workers, the network and the coordinator, is the ordinary product of the matrix and that round's input | Reading the files, and printing |
-| It finishes as soon as it can | A round has a product exactly when its answers leave one possibility. The coordinator takes in each answer at once, and never waits in such a round | That the printed wait is the time of that answer |
-| Nothing counts twice | An answer is new only if it rules out something that was still possible. A repeated or redundant one, or one from another round, brings the end no closer | The counts in the table |
-| Departures are made up for | At each poll, every unanswered piece is asked of a worker that's believed to be there, if there is one | Noticing who has left, and that a run finishes while one worker remains |
-| The comparison is fair | | On a perfect network, both schemes' waits are just what one set of worker speeds gives |
+| It finishes as soon as it can | A reply ends a round exactly when it's a piece's first answer in that round, and the answers then leave one possibility. The end is logged at the time given with that reply, and a wait is the gap between two ends | That the simulation hands over each reply at the time that it's due. Adding up the waits, and printing them |
+| Nothing counts twice | An answer is new only if it rules out something that was still possible. A repeated or redundant one, or one from another round, brings the end no closer. The coordinator logs each answer once, with its true verdict, and a finished run has logged one new answer for each block in each round | Making the table and the timeline from the log |
+| Departures are made up for | A worker is taken to have left at the first poll that finds it silent for over 10 poll intervals, and any reply brings it back. At each poll, every unanswered piece is asked of a worker that's believed to be there, if there is one. A worker has or is sent the rows of each piece that it's asked for, and queues or answers it unless it's in a later round | That polls come on time, and that a run finishes while one worker remains and its replies get through |
+| It doesn't give up early | A run only stops short if the coordinator finds every worker silent for over 1,000 poll intervals | That it's given the right time. How much loss a run survives |
+| The comparison is fair | Both schemes run with the same numbers of workers and blocks, and take speeds and departures from the same conditions | That each worker then gets its own speed and departure. On a perfect network, both schemes' waits are exactly a plain model's, with departures, at each size up to 12 workers |
 
 Two things are checked at run time, and would stop the program: that no division rounds, and that a
 redundant answer agrees with the others.
@@ -69,3 +70,5 @@ redundant answer agrees with the others.
   their own. The coordinator keeps a `Round` of answers and a `Roster` of workers.
 - src/scheme.stet and src/job.stet make the pieces, and src/decoder.stet solves for the blocks.
 - src/simulation.stet runs the nodes, under the faults in src/network.stet and src/conditions.stet.
+- src/timing_model.tests is the plain model of the waits, so a change to the rules for polls or
+  stand-ins has to be made there too.
