@@ -79,6 +79,22 @@ test "after ten silent polls, a worker's piece goes to another" {
   expect describe(coordinator.poll(112ms)) == ["0*", "1*", "2 1*"]
 }
 
+test "a stand-in that was only cut off gets back the piece that it was standing in for" {
+  job = three_pieces()
+  var coordinator = Coordinator(Frozen.of(job), 10ms)
+  for worker in [1, 2] { coordinator.receive(90ms, worker, :holding([worker])) }
+  expect describe(coordinator.poll(110ms)) == ["0*", "1 0*", "2"]
+  coordinator.receive(190ms, 2, :holding([2]))
+  expect describe(coordinator.poll(200ms)) == ["0*", "1 0*", "2 0* 1*"]
+
+  // Worker 0 really has left, but worker 1 hasn't, so worker 2 stops standing in for it.
+  for worker in [1, 2] {
+    coordinator.receive(201ms, worker, :answer(answer_to(job, 0, worker)))
+  }
+
+  expect describe(coordinator.poll(201ms)) == ["0*", "1 0*", "2"]
+}
+
 test "it only gives up after a thousand polls with no reply from anyone" {
   var coordinator = Coordinator(Frozen.of(three_pieces()), 10ms)
   coordinator.receive(1s, 1, :holding([]))
