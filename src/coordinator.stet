@@ -174,6 +174,9 @@ pub fn Coordinator.receive(edit self, now: Duration, worker: Size, reply: Reply)
     }
   }
 
+  // However workers have come and gone, no round begins with two of them doing the same job.
+  claim if @round.number > old @round.number { @roster.is_without_overlap() }
+
   // The log gains just what happened, at the time that the reply came.
   claim @log
     == old @log

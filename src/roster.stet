@@ -36,6 +36,17 @@ pub fn Roster.covers(self, piece: Size) -> Bool {
 
 pub fn Roster.is_anyone_present(self) -> Bool { @members.any(member => member.is_present) }
 
+// Whether no two workers that are present have the same piece to multiply.
+pub spec fn Roster.is_without_overlap(self) -> Bool {
+  every worker, member in @members {
+    every other, colleague in @members {
+      if worker != other and member.is_present and colleague.is_present {
+        every piece in member.pieces { not colleague.pieces.has(piece) }
+      }
+    }
+  }
+}
+
 // How many pieces the workers have between them, counting the stand-ins' too.
 pub spec fn Roster.workload(self) -> Int { @members.sum(member => member.pieces.size) }
 
@@ -142,7 +153,7 @@ fn Roster.best_stand_in(self, piece: Size, weights: Matrix) -> Size? {
 // Takes pieces back from stand-ins if their owners have returned. This is only done between rounds,
 // so that a worker that comes and goes can't keep a piece from ever being finished.
 pub fn Roster.release_stand_ins(edit self) {
-  claim @is_reassignment_of(old self)
+  claim @is_reassignment_of(old self) and @is_without_overlap()
   claim every piece in 0..@members.size {
     if (old self).covers(piece) { @covers(piece) }
   }

@@ -43,3 +43,32 @@ test "nothing is placed when everyone has left" {
   expect roster.hear_only([], 1s) == [0, 1]
   expect roster.place_replacements(Scheme.combined.weights(2, 1)) == []
 }
+
+type Id = Int where 0 <= it < 5
+
+// Each poll hears from the workers that are listed for it, and a round ends after its polls.
+test "a round begins with each piece at the earliest of its holders that's present" (
+  scheme: Scheme,
+  rounds: List<List<List<Id>>>,
+) {
+  weights = scheme.weights(5, 2)
+  var roster = Roster(5), now = 0s
+  var holders: List<List<Int>> = [[0], [1], [2], [3], [4]]
+  for polls in rounds {
+    for heard in polls {
+      now += 1s
+      _ = roster.hear_only(heard.map(id => Size(id)), now)
+      for placement in roster.place_replacements(weights) {
+        holders[placement.piece].push(placement.worker)
+      }
+    }
+
+    roster.release_stand_ins()
+    for piece in 0..5 {
+      earliest = holders[piece].first_where(worker => roster.members[worker].is_present)
+      holders[piece].retain(worker => roster.members[worker].pieces.has(piece))
+      expect holders[piece].first() == piece
+      expect holders[piece].filter(worker => roster.members[worker].is_present).last() == earliest
+    }
+  }
+}
