@@ -12,10 +12,21 @@ pub data Member {
   is_present: Bool = true,
 }
 
-pub type Roster { pub readonly members: List<Member> }
+pub type Roster {
+  pub readonly members: List<Member>,
+  // Each piece's owner, and then its stand-ins in the order they got it.
+  holders: List<List<Size>>,
+}
   claim every owner, member in @members { member.pieces.has(owner) }
   claim every member in @members {
     every piece in member.pieces { piece < @members.size }
+  }
+  claim @holders.size == @members.size
+  claim every piece, workers in @holders {
+    workers.first() == piece and every worker in workers { worker < @members.size }
+  }
+  claim every piece, workers in @holders {
+    every worker, member in @members { workers.has(worker) == member.pieces.has(piece) }
   }
 
 pub data Placement { piece: Size, worker: Size }
@@ -26,7 +37,10 @@ pub fn Roster.new(workers: Size) -> Roster {
     member.is_present and member.last_heard == 0s and member.stored.is_empty()
   }
 
-  Roster { members: List.filled_by(workers, owner => Member { pieces: [owner] }) }
+  Roster {
+    members: List.filled_by(workers, owner => Member { pieces: [owner] }),
+    holders: List.filled_by(workers, piece => [piece]),
+  }
 }
 
 // Whether a worker that's present has this piece to multiply.
@@ -129,6 +143,7 @@ pub fn Roster.place_replacements(edit self, weights: Matrix) -> List<Placement> 
 
     if not @covers(piece) and @best_stand_in(piece, weights) is some(worker) {
       @members[worker].pieces.push(piece)
+      @holders[piece].push(worker)
       placements.push(Placement { piece, worker })
     }
   }
@@ -150,16 +165,35 @@ fn Roster.best_stand_in(self, piece: Size, weights: Matrix) -> Size? {
   if @members[worker].is_present { worker } else { none }
 }
 
-// Takes pieces back from stand-ins if their owners have returned. This is only done between rounds,
-// so that a worker that comes and goes can't keep a piece from ever being finished.
+// Takes a piece back from a stand-in if a worker that had it earlier has returned. This waits for a
+// round's end, so that a worker that comes and goes can't keep a piece from ever being finished.
 pub fn Roster.release_stand_ins(edit self) {
   claim @is_reassignment_of(old self) and @is_without_overlap()
   claim every piece in 0..@members.size {
     if (old self).covers(piece) { @covers(piece) }
   }
 
-  is_present = @members.map(member => member.is_present)
+  @holders = @holders.map(workers => up_to_first_present(workers, @members))
   for worker in 0..@members.size {
-    @members[worker].pieces.retain(piece => piece == worker or not is_present[piece])
+    invariant every done in 0..worker {
+      every piece in 0..@holders.size {
+        @holders[piece].has(done) == @members[done].pieces.has(piece)
+      }
+    }
+
+    @members[worker].pieces.retain(piece => @holders[piece].has(worker))
   }
+}
+
+fn up_to_first_present(workers: [Size], members: [Member]) -> List<Size> {
+  require workers.all(worker => worker < members.size)
+  claim result.first() == workers.first() and every worker in result { workers.has(worker) }
+  claim result.any(worker => members[worker].is_present)
+    == workers.any(worker => members[worker].is_present)
+  claim every worker in result {
+    if members[worker].is_present { result.last() == worker }
+  }
+
+  first = workers.find_where(worker => members[worker].is_present) else return workers
+  workers[..first + 1]
 }
