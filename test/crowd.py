@@ -1,0 +1,32 @@
+#!/usr/bin/env python3
+"""Checks that trouble among a thousand workers takes seconds to simulate, and not minutes."""
+import os
+import subprocess
+
+WORKERS = 1000
+SECONDS = 30  # Each run takes about a tenth of this, or less.
+
+with open("matrix", "w") as file:
+    file.writelines(f"{row} 1\n" for row in range(WORKERS))
+with open("input", "w") as file:
+    file.write("2\n1\n")
+
+PRODUCT = "Product 1\n" + "".join(f"{2 * row + 1}\n" for row in range(WORKERS))
+
+
+def check(name, blocks, options, finishes):
+    command = [os.environ["PROGRAM"], "matrix", "input", f"--workers={WORKERS}", f"--blocks={blocks}"]
+    try:
+        run = subprocess.run(command + options, capture_output=True, text=True, timeout=SECONDS)
+    except subprocess.TimeoutExpired:
+        raise SystemExit(f"{name}, {blocks} blocks: still running after {SECONDS} s")
+
+    assert run.returncode == (0 if finishes else 1), name
+    assert run.stdout.startswith(PRODUCT if finishes else f"{WORKERS:,} workers"), name
+
+
+def leaving(count):
+    return [f"--leave={worker + 1}=1" for worker in range(count)]
+
+
+check("everyone leaves", WORKERS, leaving(WORKERS), finishes=False)
