@@ -29,4 +29,11 @@ def leaving(count):
     return [f"--leave={worker + 1}=1" for worker in range(count)]
 
 
-check("everyone leaves", WORKERS, leaving(WORKERS), finishes=False)
+# There are few blocks, or few extra pieces, so that solving doesn't take up the time.
+for blocks in (10, WORKERS - 10, WORKERS):
+    for loss in (0, 50, 90, 99, 100):
+        check(f"{loss}% are lost", blocks, [f"--loss={loss}"], finishes=loss < 100)
+    for count in (WORKERS // 2, WORKERS - 1, WORKERS):
+        check(f"{count} leave", blocks, leaving(count), finishes=count < WORKERS)
+    check("all are late", blocks, ["--late=100", "--repeat=100"], finishes=True)
+    check("some are very slow", blocks, ["--slowdown=1000"], finishes=True)
