@@ -60,7 +60,7 @@ pub fn Coordinator.new(take job: Frozen<Job>, poll_interval: Duration) -> Coordi
     member.is_present and member.last_heard == 0s and member.stored.is_empty()
   }
 
-  Coordinator { roster: Roster(job.pieces.size), round: Round(job, 0), poll_interval }
+  Coordinator { roster: Roster(job.weights), round: Round(job, 0), poll_interval }
 }
 
 pub fn Coordinator.is_finished(self) -> Bool { @products.size == @round.job.inputs.size }
@@ -112,7 +112,7 @@ pub fn Coordinator.poll(edit self, now: Duration) -> List<Request> {
     @log.push(Entry { time: now, note: :departed(worker) })
   }
 
-  for placement in @roster.place_replacements(@round.job.weights) {
+  for placement in @roster.place_replacements() {
     @log.push(Entry { time: now, note: :placed(placement.piece, placement.worker) })
   }
 

@@ -4,6 +4,7 @@
 // for it. The silence may only be the network's, so it's still asked for its pieces, and may
 // return.
 import ./matrix { Matrix }
+import ./number { Number }
 
 pub data Member {
   pieces: List<Size>,
@@ -16,12 +17,13 @@ pub type Roster {
   pub readonly members: List<Member>,
   // Each piece's owner, and then its stand-ins in the order they got it.
   holders: List<List<Size>>,
+  originals: List<Size>,  // For each piece, the first that has the same weights.
 }
   claim every owner, member in @members { member.pieces.has(owner) }
   claim every member in @members {
     every piece in member.pieces { piece < @members.size }
   }
-  claim @holders.size == @members.size
+  claim @holders.size == @members.size and @originals.size == @members.size
   claim every piece, workers in @holders {
     workers.first() == piece and every worker in workers { worker < @members.size }
   }
@@ -31,24 +33,33 @@ pub type Roster {
 
 pub data Placement { piece: Size, worker: Size }
 
-pub fn Roster.new(workers: Size) -> Roster {
-  claim result.members.size == workers
+// `weights` has a row for each piece.
+pub fn Roster.new(weights: Matrix) -> Roster {
+  claim result.members.size == weights.height()
   claim every member in result.members {
     member.is_present and member.last_heard == 0s and member.stored.is_empty()
   }
 
   Roster {
-    members: List.filled_by(workers, owner => Member { pieces: [owner] }),
-    holders: List.filled_by(workers, piece => [piece]),
+    members: List.filled_by(weights.height(), owner => Member { pieces: [owner] }),
+    holders: List.filled_by(weights.height(), piece => [piece]),
+    originals: originals_of(weights),
   }
 }
 
+fn originals_of(weights: Matrix) -> List<Size> {
+  claim result.size == weights.height()
+
+  var firsts = Map<[Number], Size>()
+  List.filled_by(weights.height(), piece => firsts.get_or_insert(weights.rows[piece], piece))
+}
+
 // Whether a worker that's present has this piece to multiply.
-pub fn Roster.covers(self, piece: Size) -> Bool {
+pub spec fn Roster.covers(self, piece: Size) -> Bool {
   @members.any(member => member.is_present and member.pieces.has(piece))
 }
 
-pub fn Roster.is_anyone_present(self) -> Bool { @members.any(member => member.is_present) }
+pub spec fn Roster.is_anyone_present(self) -> Bool { @members.any(member => member.is_present) }
 
 // Whether no two workers that are present have the same piece to multiply.
 pub spec fn Roster.is_without_overlap(self) -> Bool {
@@ -123,9 +134,8 @@ pub fn Roster.mark_departures(edit self, cutoff: Duration) -> List<Size> {
   departed
 }
 
-// Finds a stand-in for each piece that needs one. `weights` has a row for each piece.
-pub fn Roster.place_replacements(edit self, weights: Matrix) -> List<Placement> {
-  require weights.height() == @members.size
+// Finds a stand-in for each piece that needs one.
+pub fn Roster.place_replacements(edit self) -> List<Placement> {
   claim @is_reassignment_of(old self)
   claim if @is_anyone_present() {
     every piece in 0..@members.size { @covers(piece) }
@@ -135,34 +145,45 @@ pub fn Roster.place_replacements(edit self, weights: Matrix) -> List<Placement> 
   claim @workload() == (old self).workload() + result.size
   claim every placement in result { not (old self).covers(placement.piece) }
 
-  var placements = List<Placement>()
-  for piece in 0..weights.height() {
-    invariant if @is_anyone_present() {
-      every done in 0..piece { @covers(done) }
-    }
+  present = @present_workers()
+  if present.is_empty() { return [] }
 
-    if not @covers(piece) and @best_stand_in(piece, weights) is some(worker) {
-      @members[worker].pieces.push(piece)
-      @holders[piece].push(worker)
-      placements.push(Placement { piece, worker })
-    }
+  var placements = List<Placement>()
+  for piece in 0..@members.size {
+    invariant every done in 0..piece { @covers(done) }
+
+    if @holders[piece].any(holder => @members[holder].is_present) { continue }
+    worker = @best_stand_in(piece, present)
+    @members[worker].pieces.push(piece)
+    @holders[piece].push(worker)
+    placements.push(Placement { piece, worker })
   }
 
   placements
 }
 
-// The least busy worker that's present. One that has a copy of this piece comes last, since a
-// second copy on the same worker would be no sooner and no safer.
-fn Roster.best_stand_in(self, piece: Size, weights: Matrix) -> Size? {
-  claim (result is not none) == @is_anyone_present()
-  claim if result is some(worker) { worker < @members.size and @members[worker].is_present }
+fn Roster.present_workers(self) -> List<Size> {
+  claim result.is_empty() == (not @is_anyone_present())
+  claim every worker in result { worker < @members.size and @members[worker].is_present }
 
-  worker = try @members.find_min_by(member => {
-    has_copy = member.pieces.any(other => weights.rows[other] == weights.rows[piece])
-    (not member.is_present, has_copy, member.pieces.size)
-  })
+  var present = List<Size>()
+  for worker, member in @members {
+    if member.is_present { present.push(worker) }
+  }
 
-  if @members[worker].is_present { worker } else { none }
+  present
+}
+
+// The least busy of these workers. One that has a copy of this piece comes last, since a second
+// copy on the same worker would be no sooner and no safer.
+fn Roster.best_stand_in(self, piece: Size, candidates: [Size]) -> Size {
+  require not candidates.is_empty()
+  claim candidates.has(result)
+
+  candidates.min_by(worker => {
+    pieces = @members[worker].pieces
+    (pieces.any(other => @originals[other] == @originals[piece]), pieces.size)
+  }) else panic("there's a candidate")
 }
 
 // Takes a piece back from a stand-in if a worker that had it earlier has returned. This waits for a

@@ -9,29 +9,27 @@ fn Roster.hear_only(edit self, workers: [Size], now: Duration) -> List<Size> {
 }
 
 test "silent workers' pieces are spread over the others, and move on if those leave too" {
-  weights = Scheme.combined.weights(4, 2)
-  var roster = Roster(4)
+  var roster = Roster(Scheme.combined.weights(4, 2))
   expect roster.hear_only([2, 3], 1s) == [0, 1]
-  expect roster.place_replacements(weights)
+  expect roster.place_replacements()
     == [Placement { piece: 0, worker: 2 }, Placement { piece: 1, worker: 3 }]
-  expect roster.place_replacements(weights) == []
+  expect roster.place_replacements() == []
 
   expect roster.hear_only([3], 2s) == [2]
-  expect roster.place_replacements(weights).size == 2
+  expect roster.place_replacements().size == 2
   expect roster.members[3].pieces == [3, 1, 0, 2]
 }
 
 test "a copy isn't put on the worker that has its twin" {
-  var roster = Roster(4)
+  var roster = Roster(Scheme.duplicated.weights(4, 2))
   _ = roster.hear_only([0, 1, 3], 1s)
-  expect roster.place_replacements(Scheme.duplicated.weights(4, 2))
-    == [Placement { piece: 2, worker: 1 }]
+  expect roster.place_replacements() == [Placement { piece: 2, worker: 1 }]
 }
 
 test "a worker that returns gets its piece back" {
-  var roster = Roster(3)
+  var roster = Roster(Scheme.combined.weights(3, 2))
   _ = roster.hear_only([2], 1s)
-  _ = roster.place_replacements(Scheme.combined.weights(3, 2))
+  _ = roster.place_replacements()
   expect roster.hear_from(0, 1s) and not roster.hear_from(0, 1s)
   expect roster.pieces() == "[[0], [1], [2, 0, 1]]"
   roster.release_stand_ins()
@@ -39,9 +37,9 @@ test "a worker that returns gets its piece back" {
 }
 
 test "nothing is placed when everyone has left" {
-  var roster = Roster(2)
+  var roster = Roster(Scheme.combined.weights(2, 1))
   expect roster.hear_only([], 1s) == [0, 1]
-  expect roster.place_replacements(Scheme.combined.weights(2, 1)) == []
+  expect roster.place_replacements() == []
 }
 
 type Id = Int where 0 <= it < 5
@@ -51,14 +49,13 @@ test "a round begins with each piece at the earliest of its holders that's prese
   scheme: Scheme,
   rounds: List<List<List<Id>>>,
 ) {
-  weights = scheme.weights(5, 2)
-  var roster = Roster(5), now = 0s
+  var roster = Roster(scheme.weights(5, 2)), now = 0s
   var holders: List<List<Int>> = [[0], [1], [2], [3], [4]]
   for polls in rounds {
     for heard in polls {
       now += 1s
       _ = roster.hear_only(heard.map(id => Size(id)), now)
-      for placement in roster.place_replacements(weights) {
+      for placement in roster.place_replacements() {
         holders[placement.piece].push(placement.worker)
       }
     }

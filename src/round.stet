@@ -15,10 +15,15 @@ pub type Round {
   pub readonly job: Frozen<Job>,
   pub readonly number: Size,
   pub readonly answers: List<Answer>,  // The first for each piece.
+  is_answered: List<Bool>,             // For each piece.
   decoder: Decoder,
 }
   claim @number < @job.inputs.size
   claim every answer in @answers { answer.round == @number and answer.fits(@job) }
+  claim @is_answered.size == @job.pieces.size
+  claim every piece, is_answered in @is_answered {
+    is_answered == @answers.any(answer => answer.piece == piece)
+  }
   claim @decoder.block_count() == @job.block_count()
   claim @decoder.height == @job.block_height and @decoder.width == @job.inputs[@number].width
   claim every guess: Guess { @decoder.allows(guess) == all_agree(@job, @answers, guess) }
@@ -77,10 +82,15 @@ pub fn Round.new(take job: Frozen<Job>, number: Size) -> Round {
   claim not result.is_complete() and result.rank() == 0
 
   decoder = Decoder(job.block_count(), job.block_height, job.inputs[number].width)
-  Round { job, number, answers: [], decoder }
+  Round { job, number, answers: [], is_answered: List.filled(job.pieces.size, false), decoder }
 }
 
-pub fn Round.has_answer(self, piece: Size) -> Bool { @answers.any(answer => answer.piece == piece) }
+pub fn Round.has_answer(self, piece: Size) -> Bool {
+  require piece < @job.pieces.size
+  claim result == @answers.any(answer => answer.piece == piece)
+
+  @is_answered[piece]
+}
 
 pub fn Round.is_complete(self) -> Bool { @decoder.is_complete() }
 
@@ -120,6 +130,7 @@ pub fn Round.add(edit self, answer: Answer) -> Verdict {
   is_new =
     @decoder.add(Equation { weights: @job.weights.rows[answer.piece], values: answer.values })
   @answers.push(answer)
+  @is_answered[answer.piece] = true
   if is_new { :new } else { :redundant }
 }
 
