@@ -156,6 +156,14 @@ test "a file that can't be used is named" with scenarios {
   })
 }
 
+test "rows that end with a carriage return alone aren't run together" with scenarios {
+  with_tool(() => {
+    write_file("column", "3\r4\r")
+    expect run_command("column x") == refusal("x: its height is 2, but the matrix's width is 1")
+    expect run_command("a column").stdout.starts_with("Product 1\n11\n25\n39\n")
+  })
+}
+
 test "options that don't fit together are refused" with scenarios {
   with_tool(() => {
     expect run_command("a x --workers 2 --blocks 3") == refusal("--blocks is more than --workers")
