@@ -2,6 +2,8 @@
 import ./matrix { Matrix }
 import ./number { Number }
 
+const separators = ascii_set(" \t")
+
 pub type Problem =
   | empty
   | not_a_number(line: Int, column: Int)
@@ -19,7 +21,7 @@ pub Problem is Shown {
 
 pub fn parse(text: Str) -> Matrix {
   var rows = List<List<Number>>()
-  for index, line in text.lines() {
+  for index, line in with_line_feeds(text).lines() {
     row = parse_row(line, index + 1)
     if row.is_empty() { continue }
     if rows.first() is some(first) and row.size != first.size {
@@ -33,9 +35,13 @@ pub fn parse(text: Str) -> Matrix {
   Matrix(width, rows)
 }
 
+// A line may also end with a carriage return alone, where `lines` doesn't split.
+fn with_line_feeds(text: Str) -> Text { text.replace("\r\n", "\n").replace("\r", "\n") }
+
 fn parse_row(line: Str, line_number: Int) -> List<Number> {
   var row = List<Number>()
-  for word in line.words() {
+  for word in line.split_in(separators) {
+    if word.is_empty() { continue }
     number = Number.parse(word) else fail Problem.not_a_number(line_number, row.size + 1)
     row.push(number)
   }
