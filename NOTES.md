@@ -6,6 +6,11 @@
   from the matrices themselves, such as noticing a block of zeros.
 - **What is "plain duplication"?** Here, the same workers and the same blocks, with each extra piece
   swapped for a copy of a block. With fewer than two workers to a block, some blocks have no copy.
+- **Should duplication skip a copy of a block that's already answered?** Here it doesn't: both
+  schemes ask for every unanswered piece. After many departures that counts against duplication.
+  With only worker 7 of 12 left, it multiplies 7 pieces where 6 would do, and waits 1.15 times as long.
+- **Should the coordinator ever give up while a worker remains?** Here it does, after a long silence
+  (rule 5). The alternatives are an option for the limit, or waiting for ever if everyone has left.
 - **Which faults does the network have?** Here it loses, repeats, delays and reorders messages. It
   doesn't alter them, workers don't lie, and the coordinator doesn't fail.
 
@@ -31,9 +36,10 @@
   times `--delay`. A slow worker still replies to polls, so it isn't replaced.
 - A worker that's silent for 10 polls is taken to have left. Its pieces go, with the same weights, to
   the workers with the fewest, avoiding any that has a copy. If it turns out to be there, its answers
-  count, and the stand-in stops when the next round begins.
+  count, and the stand-in stops when the next round begins. That goes for a stand-in's stand-in too.
 - After 1,000 polls with no reply from anyone, the coordinator gives up. The products so far are
   still printed, and there's no total to compare. Only the combined run decides the exit code.
 - The two schemes get the same rates of network faults, but not the same faults, since they send
   different messages.
-- Blank lines in a matrix file are skipped. A file with no numbers is refused.
+- A matrix file's lines end with LF, CR LF or CR, and only spaces and tabs separate numbers. Blank
+  lines are skipped. A file with no numbers is refused.

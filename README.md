@@ -48,6 +48,8 @@ finish at `--loss 90`, but 11 give up at `--loss 97`.
 slow it, and the coordinator's own work is free, which flatters combined pieces. In real time, on
 four cores, two 1000 × 1000 matrices take under 2 seconds and 170 MB. Solving grows quickly with the
 number of extra pieces: that matrix times a vector takes 0.3 s on 200 workers, and 50 s on 1,000.
+Every product stays in memory until the end, even with `--summary`, which at 1000 × 1000 is about
+32 MB a round.
 
 ## What's proved, and what's only tested
 The proofs are about runs that return, and hold for any weights and any order of messages. They
@@ -58,7 +60,7 @@ assume the claims of the standard library and its big integers.
 | The product is exact | Every product that a run recovers, through the workers, the network and the coordinator, is the ordinary product of the matrix and that round's input | Reading the files, and printing |
 | It finishes as soon as it can | A reply ends a round exactly when it's a piece's first answer in that round, and the answers then leave one possibility. The end is logged at the time given with that reply, and a wait is the gap between two ends | That the simulation hands over each reply at the time that it's due. Adding up the waits, and printing them |
 | Nothing counts twice | An answer is new only if it rules out something that was still possible. A repeated or redundant one, or one from another round, brings the end no closer. The coordinator logs each answer once, with its true verdict, and a finished run has logged one new answer for each block in each round | Making the table and the timeline from the log |
-| Departures are made up for | A worker is taken to have left at the first poll that finds it silent for over 10 poll intervals, and any reply brings it back. At each poll, every unanswered piece is asked of a worker that's believed to be there, if there is one. A worker has or is sent the rows of each piece that it's asked for, and queues or answers it unless it's in a later round | That polls come on time, and that a run finishes while one worker remains and its replies get through |
+| Departures are made up for | A worker is taken to have left at the first poll that finds it silent for over 10 poll intervals, and any reply brings it back. At each poll, every unanswered piece is asked of a worker that's believed to be there, if there is one. A worker has or is sent the rows of each piece that it's asked for, and queues or answers it unless it's in a later round. No round begins with one piece at two workers that are believed to be there | Which worker stands in, and which keeps the piece. That polls come on time, and that a run finishes while one worker remains and its replies get through |
 | It doesn't give up early | A run only stops short if the coordinator finds every worker silent for over 1,000 poll intervals | That it's given the right time. How much loss a run survives |
 | The comparison is fair | Both schemes run with the same numbers of workers and blocks, and take speeds and departures from the same conditions | That each worker then gets its own speed and departure. On a perfect network, both schemes' waits are exactly a plain model's, with departures, at each size up to 12 workers |
 
