@@ -1,18 +1,9 @@
 # Notes
 
 ## Open questions about the spec
-- **When do replies "determine the answer"?** Here, when they leave only one possibility for a
-  coordinator that knows each piece's weights and the values in the replies. It takes no shortcut
-  from the matrices themselves, such as noticing a block of zeros.
-- **What is "plain duplication"?** Here, the same workers and the same blocks, with each extra piece
-  swapped for a copy of a block. With fewer than two workers to a block, some blocks have no copy.
 - **Should duplication skip a copy of a block that's already answered?** Here it doesn't: both
   schemes ask for every unanswered piece. After many departures that counts against duplication.
   With only worker 7 of 12 left, it multiplies 7 pieces where 6 would do, and waits 1.15 times as long.
-- **Should the coordinator ever give up while a worker remains?** Here it does, after a long silence
-  (rule 5). The alternatives are an option for the limit, or waiting for ever if everyone has left.
-- **Which faults does the network have?** Here it loses, repeats, delays and reorders messages. It
-  doesn't alter them, workers don't lie, and the coordinator doesn't fail.
 
 ## Rules that must always hold
 1. The product that I get is exactly the ordinary product, however large its numbers are.
@@ -25,6 +16,12 @@
 6. The comparison is fair: both schemes get the same slow workers and the same departures.
 
 ## Other rules
+- Replies determine the answer when their weights and values alone leave only one possibility. The
+  coordinator takes no shortcut from the matrices themselves, such as noticing a block of zeros.
+- Plain duplication has the same workers and the same blocks, with a copy of a block in place of each
+  extra piece. With fewer than two workers to a block, some blocks have no copy.
+- The network loses, repeats, delays and reorders messages, and never alters them. Workers don't lie,
+  and the coordinator doesn't fail.
 - Rows are dealt to the blocks in turn, and there are never more blocks than rows. By default there
   are half as many blocks as workers, rounded up.
 - An extra piece's weights are from 1 to 1,000, and don't depend on `--seed`. Any 6 of the default 12
@@ -37,8 +34,9 @@
 - A worker that's silent for 10 polls is taken to have left. Its pieces go, with the same weights, to
   the workers with the fewest, avoiding any that has a copy. If it turns out to be there, its answers
   count, and the stand-in stops when the next round begins. That goes for a stand-in's stand-in too.
-- After 1,000 polls with no reply from anyone, the coordinator gives up. The products so far are
-  still printed, and there's no total to compare. Only the combined run decides the exit code.
+- After 1,000 polls with no reply from anyone, the coordinator gives up, and there's no option for
+  that. The products so far are still printed, and there's no total to compare. Only the combined run
+  decides the exit code.
 - The two schemes get the same rates of network faults, but not the same faults, since they send
   different messages.
 - A matrix file's lines end with LF, CR LF or CR, and only spaces and tabs separate numbers. Blank
