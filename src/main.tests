@@ -126,6 +126,51 @@ test "on a perfect network, it prints the model's waits for both schemes" (seed:
   })
 }
 
+// Multiplies six rows on a network that loses and delays nothing. These workers leave at once.
+fn run_without(leaving: [Int], options: Str) -> CommandResult {
+  write_file("left", "1 2\n3 -4\n5 6\n-7 8\n9 10\n11 0\n")
+  write_file("right", "1\n-2\n")
+  departures = leaving.map(worker => " --leave {worker}=1").join("")
+  run_command("left right {options} --delay 0ms --loss 0 --late 0{departures}")
+}
+
+test "one worker that's left with every piece takes as long under either scheme" with scenarios {
+  with_tool(() => {
+    result = run_without([1, 2, 4], "--workers 4 --rounds 200 --slow 0 --repeat 0 --summary")
+    expect result.stdout.lines().last() == "Duplication waited 1.00 times as long."
+  })
+}
+
+const one_of_4_left: [u8] = embed "../test/expected/one_of_4_left.txt"
+const one_of_12_left: [u8] = embed "../test/expected/one_of_12_left.txt"
+const two_of_9_left: [u8] = embed "../test/expected/two_of_9_left.txt"
+const four_of_10_left: [u8] = embed "../test/expected/four_of_10_left.txt"
+const three_of_8_left: [u8] = embed "../test/expected/three_of_8_left.txt"
+
+test "a worker multiplies just one of its copies of a block" with scenarios {
+  with_tool(() => {
+    options = "--rounds 3 --slow 0 --seed 1 --repeat 0"
+    expect run_without([1, 2, 4], "--workers 4 --blocks 2 {options}")
+      == CommandResult { stdout: one_of_4_left.utf8_lossy() }
+
+    all_but_7 = [1, 2, 3, 4, 5, 6, 8, 9, 10, 11, 12]
+    expect run_without(all_but_7, "--workers 12 --blocks 6 {options} --summary")
+      == CommandResult { stdout: one_of_12_left.utf8_lossy() }
+  })
+}
+
+test "a worker skips a block that another has answered" with scenarios {
+  with_tool(() => {
+    options = "--blocks 6 --rounds 3 --summary"
+    expect run_without([1, 2, 3, 4, 5, 8, 9], "--workers 9 --slow 20 --seed 2 --repeat 0 {options}")
+      == CommandResult { stdout: two_of_9_left.utf8_lossy() }
+    expect run_without([2, 3, 4, 5, 6, 10], "--workers 10 --slow 0 --seed 3 --repeat 0 {options}")
+      == CommandResult { stdout: four_of_10_left.utf8_lossy() }
+    expect run_without([1, 2, 4, 5, 8], "--workers 8 --slow 20 --seed 6 --repeat 100 {options}")
+      == CommandResult { stdout: three_of_8_left.utf8_lossy() }
+  })
+}
+
 test "with no extra workers, the two schemes are the same run" with scenarios {
   with_tool(() => {
     stdout = run_command("a x --rounds 9 --workers 3 --blocks 3 --leave 2=4 --summary").stdout
