@@ -1,9 +1,7 @@
 # Notes
 
 ## Open questions about the spec
-- **Should duplication skip a copy of a block that's already answered?** Here it doesn't: both
-  schemes ask for every unanswered piece. After many departures that counts against duplication.
-  With only worker 7 of 12 left, it multiplies 7 pieces where 6 would do, and waits 1.15 times as long.
+None.
 
 ## Rules that must always hold
 1. The product that I get is exactly the ordinary product, however large its numbers are.
@@ -14,6 +12,10 @@
    as one worker remains, unless 1,000 polls in a row bring no reply from anyone. Heavy loss can do
    that even if nobody has left.
 6. The comparison is fair: both schemes get the same slow workers and the same departures.
+7. Within a round, no worker begins a piece that it has been told is settled, or a copy of one that
+   it has multiplied.
+8. Skipping never costs me a product: at each poll, while any worker is believed to be there, every
+   unsettled piece or a copy of it is asked of such a worker.
 
 ## Other rules
 - Replies determine the answer when their weights and values alone leave only one possibility. The
@@ -29,8 +31,14 @@
   waits for another answer.
 - Workers keep their pieces between rounds, multiply one at a time, and drop a round's work when they
   hear of the next. A round begins as the one before ends.
-- The coordinator asks again for what's unanswered at each poll, which is every 35 ms plus three
-  times `--delay`. A slow worker still replies to polls, so it isn't replaced.
+- Under either scheme, pieces are *copies* when they have the same weights. A piece is *settled* once
+  the coordinator has that round's answer for it or for a copy. Each round starts with nothing settled.
+- The coordinator asks again for what's unsettled at each poll, which is every 35 ms plus three
+  times `--delay`. A worker with several copies of a piece is asked only for the one that it got
+  first. A slow worker still replies to polls, so it isn't replaced.
+- Each poll tells a worker which of its pieces are settled, and it drops those that it hasn't begun.
+  It finishes one that it has begun, and that answer is judged like any other. A late, repeated or
+  overtaken poll never makes it drop an unsettled piece.
 - A worker that's silent for 10 polls is taken to have left. Its pieces go, with the same weights, to
   the workers with the fewest, avoiding any that has a copy. If it turns out to be there, its answers
   count, and the stand-in stops when the next round begins. That goes for a stand-in's stand-in too.

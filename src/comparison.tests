@@ -34,6 +34,25 @@ test "at each size up to 12 workers, both schemes lose the same holders of a blo
   }
 }
 
+test "whichever of 7 workers stay, neither scheme is charged for needless work" {
+  for blocks in 1..=7 {
+    for stayers in 1..1 << 7 {
+      departures = List
+        .filled_by(7, worker => Departure { worker, round: 0 })
+        .filter(departure => (stayers >> departure.worker) & 1 == 0)
+      conditions = Conditions {
+        seed: stayers,
+        faults: no_faults,
+        slow: 30,
+        slowdown: 3,
+        departures,
+      }
+
+      expect_modeled_waits(7, blocks, conditions)
+    }
+  }
+}
+
 type Dozen = Int where 1 <= it <= 12
 
 test "whoever leaves, both schemes' waits are what one set of speeds and departures gives" (

@@ -88,11 +88,18 @@ pub fn Coordinator.poll(edit self, now: Duration) -> List<Request> {
         == (before.is_present and before.last_heard >= now - @poll_interval * 10)
   }
 
-  // While anyone is present, each piece has been answered, or is asked of a worker that's present.
+  // While anyone is present, each piece is settled, or it or a copy is asked of someone present.
   claim every piece in 0..@round.job.pieces.size {
-    if @roster.is_anyone_present() and not @round.has_answer(piece) {
-      any worker, member in @roster.members { member.is_present and result[worker].asks_for(piece) }
+    if @roster.is_anyone_present() and not @round.has_settled(piece) {
+      any worker, member in @roster.members {
+        member.is_present and result[worker].asks_for_copy(@round.job, piece)
+      }
     }
+  }
+
+  // Nobody is asked for needless work.
+  claim every worker, member in @roster.members {
+    every order in result[worker].orders { is_needed(order.piece, member, @round) }
   }
 
   // A piece's rows go with each order for it, unless that worker has said that it has them.
@@ -118,6 +125,14 @@ pub fn Coordinator.poll(edit self, now: Duration) -> List<Request> {
 
   @next_poll = now + @poll_interval
   @roster.members.map(member => request_for(member, @round))
+}
+
+// Whether a piece is unsettled, and this worker got it before any copy of it.
+spec fn is_needed(piece: Int, member: Member, round: Round) -> Bool {
+  not round.has_settled(piece) and any at, held in member.pieces {
+    held == piece
+      and every earlier in 0..at { not round.job.are_copies(member.pieces[earlier], piece) }
+  }
 }
 
 fn request_for(member: Member, round: Round) -> Request {

@@ -50,6 +50,12 @@ pub spec fn Job.is_result(self, round: Int, product: Matrix) -> Bool {
   0 <= round < @inputs.size and product.is_product(@matrix, @inputs[round])
 }
 
+pub spec fn Job.are_copies(self, piece: Int, other: Int) -> Bool {
+  0 <= piece < @weights.rows.size
+    and 0 <= other < @weights.rows.size
+    and @weights.rows[piece] == @weights.rows[other]
+}
+
 // What the blocks of a round's product really have at one position.
 pub spec fn Job.truth(self, round: Int, row: Int, column: Int) -> Guess {
   require 0 <= round < @inputs.size

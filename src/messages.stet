@@ -19,6 +19,11 @@ pub spec fn Request.asks_for(self, piece: Int) -> Bool {
   any order in @orders { order.piece == piece }
 }
 
+// A piece counts as a copy of itself.
+pub spec fn Request.asks_for_copy(self, job: Job, piece: Int) -> Bool {
+  any order in @orders { job.are_copies(order.piece, piece) }
+}
+
 // Whether a worker with these pieces' rows would have all that it needs for this request.
 pub spec fn Request.is_workable_with(self, stored: [Size]) -> Bool {
   every order in @orders { order.rows is not none or stored.has(order.piece) }

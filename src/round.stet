@@ -60,6 +60,10 @@ pub spec fn Round.awaits(self, answer: Answer) -> Bool {
   answer.round == @number and every earlier in @answers { earlier.piece != answer.piece }
 }
 
+pub spec fn Round.has_settled(self, piece: Int) -> Bool {
+  any answer in @answers { @job.are_copies(answer.piece, piece) }
+}
+
 // Whether the answers so far leave a possibility that this one rules out.
 pub spec fn Round.is_narrowed_by(self, answer: Answer) -> Bool {
   any guess: Guess {

@@ -170,6 +170,90 @@ test "a combination that follows from other answers is redundant, whichever of t
   }
 }
 
+// A round, and a piece's weights, so that copies are the same work.
+type Work = (Size, List<Number>)
+
+// Follows the messages that reach one worker and the coordinator, and says what that worker should
+// be doing. It knows what's settled from the answers, and not from what the polls say.
+type Foreman {
+  job: Frozen<Job>,
+  settled_at: Map<Work, Int> = Map(),  // How many events had been scheduled by then.
+  latest_poll: Int = 0,                // Its place among those events.
+  round: Size = 0,
+  asked: List<Task> = [],
+  done: Set<Work> = Set(),
+  task: Task? = none,
+}
+
+fn Foreman.work(self, round: Size, piece: Size) -> Work { (round, @job.weights.rows[piece]) }
+
+fn Foreman.is_wanted(self, task: Task) -> Bool {
+  work = @work(task.round, task.piece)
+  is_told = @settled_at.get(work) is some(since) and since <= @latest_poll
+  task.round == @round and not is_told and not @done.has(work)
+}
+
+fn Foreman.see(edit self, due: Scheduled, scheduled_count: Int) {
+  match due.event {
+    :reply(:holding(_)) => {}
+    :reply(:answer(answer)) => {
+      _ = @settled_at.get_or_insert(@work(answer.round, answer.piece), scheduled_count)
+    }
+    :request(request) => {
+      if request.round > @round { @task = none }
+      @round = max(@round, request.round)
+      @latest_poll = max(@latest_poll, due.sequence)
+      for order in request.orders {
+        @asked.push_unique(Task { round: request.round, piece: order.piece })
+      }
+    }
+    :work_done(task) => if @task == task {
+      @done.add(@work(task.round, task.piece))
+      @task = none
+    }
+  }
+
+  if @task is none { @task = @asked.first_where(task => @is_wanted(task)) }
+}
+
+type Kind = Int where 0 <= it < 5
+
+test "whatever the network does, each worker does just the work that it can't know to be needless" (
+  extras: [Kind; 5],
+  stayers: [Few; 3],
+  chances: [Chance; 3],
+  seed: Int,
+) {
+  // Four blocks, and then copies of those or of one combination.
+  kinds: List<Text> = ["1 0 0 0", "0 1 0 0", "0 0 1 0", "0 0 0 1", "1 2 0 0"]
+  weights = (kinds[..4] + extras.map(kind => kinds[kind])).join("\n")
+  job = Frozen.of(samples.job_of("3\n-1\n4\n5", ["2", "7", "1", "8"], weights))
+
+  departures = List
+    .filled_by(9, worker => Departure { worker, round: worker % 2 })
+    .filter(departure => stayers.all(stayer => stayer != departure.worker))
+  [loss, repeat, slow] = chances
+  faults = Faults { delay: 5ms, loss, repeat, late: 50 }
+  var simulation = Simulation(job, Conditions { seed, faults, slow, slowdown: 3, departures })
+  var foremen = List.filled(9, Foreman { job })
+  while not simulation.is_over() {
+    if simulation.due() is some(due) {
+      if due.event is :reply(_) {
+        for edit foreman in foremen { foreman.see(due, simulation.scheduled_count) }
+      } else if not simulation.conditions.has_left(
+        due.worker, simulation.coordinator.round.number,
+      ) {
+        foremen[due.worker].see(due, simulation.scheduled_count)
+      }
+    }
+
+    simulation.step()
+    expect simulation.workers.map(worker => worker.task()) == foremen.map(foreman => foreman.task)
+  }
+
+  expect has_every_product(simulation.outcome(), job)
+}
+
 test "only duplication has to wait for a replacement when both holders of a block leave" {
   departures: List<Departure> = [
     Departure { worker: 0, round: 0 },

@@ -48,28 +48,52 @@ fn Model.workers(self) -> List<Int> { List.filled_by(@pieces.size, worker => wor
 
 // Returns when the round ends.
 fn Model.finish_round(edit self, round: Size, start: Duration, remaining: [Int]) -> Duration {
-  var now = start, busy_until = List.filled(@pieces.size, start), done_at = Map<Int, Duration>()
+  var now = start, done_at = Map<Int, Duration>()
   loop {
     @replace_silent(now)
     for worker in remaining {
       @last_heard[worker] = now
-      for piece in @pieces[worker].filter(piece => not done_at.has(piece)) {
-        busy_until[worker] = max(busy_until[worker], now) + @conditions.work_time(worker, round)
-        done_at[piece] = busy_until[worker]
-      }
+      @plan_work(worker, round, now, edit done_at)
     }
 
     now += poll_interval
     if @enough_at(done_at) is some(end) and end < now {
       // An answer shows that its sender is there, just as a reply to a poll does.
       for worker in remaining {
-        for piece in @pieces[worker].filter(piece => done_at[piece] <= end) {
-          @last_heard[worker] = max(@last_heard[worker], done_at[piece])
+        for done in @pieces[worker].filter_map(piece => done_at.get(piece)) {
+          if done <= end { @last_heard[worker] = max(@last_heard[worker], done) }
         }
       }
 
       return end
     }
+  }
+}
+
+// At each poll a worker plans afresh all that it hasn't begun. It leaves out what anyone has
+// answered, and all but the first of its own copies.
+fn Model.plan_work(
+  self,
+  worker: Int,
+  round: Size,
+  now: Duration,
+  edit done_at: Map<Int, Duration>,
+) {
+  work_time = @conditions.work_time(worker, round)
+  var needless =
+    Set.of(done_at.keys().filter(piece => done_at[piece] < now).map(piece => @content(piece)))
+  var free_at = now
+  for piece in @pieces[worker] {
+    if done_at.get(piece) is some(done) and done - work_time <= now {
+      free_at = max(free_at, done)
+    } else if needless.has(@content(piece)) {
+      _ = done_at.swap_remove(piece)
+    } else {
+      free_at += work_time
+      done_at[piece] = free_at
+    }
+
+    needless.add(@content(piece))
   }
 }
 
