@@ -60,7 +60,7 @@ pub fn Coordinator.new(take job: Frozen<Job>, poll_interval: Duration) -> Coordi
     member.is_present and member.last_heard == 0s and member.stored.is_empty()
   }
 
-  Coordinator { roster: Roster(job.weights), round: Round(job, 0), poll_interval }
+  Coordinator { roster: Roster(job.originals), round: Round(job, 0), poll_interval }
 }
 
 pub fn Coordinator.is_finished(self) -> Bool { @products.size == @round.job.inputs.size }
@@ -97,10 +97,14 @@ pub fn Coordinator.poll(edit self, now: Duration) -> List<Request> {
     }
   }
 
-  // Nobody is asked for needless work.
+  // Nobody is asked for needless work, and a worker's first copy of a piece stays its first.
+  claim @roster.only_adds_to(old @roster)
   claim every worker, member in @roster.members {
     every order in result[worker].orders { is_needed(order.piece, member, @round) }
   }
+
+  // Each worker is told just which of its pieces are settled.
+  claim every worker, member in @roster.members { reports_settled(result[worker], member, @round) }
 
   // A piece's rows go with each order for it, unless that worker has said that it has them.
   claim every worker, member in @roster.members { result[worker].is_workable_with(member.stored) }
@@ -135,20 +139,47 @@ spec fn is_needed(piece: Int, member: Member, round: Round) -> Bool {
   }
 }
 
+spec fn reports_settled(request: Request, member: Member, round: Round) -> Bool {
+  every piece: Size {
+    request.settled.has(piece) == (member.pieces.has(piece) and round.has_settled(piece))
+  }
+}
+
 fn request_for(member: Member, round: Round) -> Request {
   require member.pieces.all(piece => piece < round.job.pieces.size)
   claim result.fits(round.job) and result.round == round.number
-  claim every piece in member.pieces { round.has_answer(piece) or result.asks_for(piece) }
-  claim result.is_workable_with(member.stored)
-
-  var orders = List<Order>()
-  for piece in member.pieces {
-    if round.has_answer(piece) { continue }
-    rows = if member.stored.has(piece) { none } else { some(round.job.pieces[piece]) }
-    orders.push(Order { piece, rows })
+  claim every piece in member.pieces {
+    round.has_settled(piece) or result.asks_for_copy(round.job, piece)
   }
 
-  Request { round: round.number, input: round.job.inputs[round.number], orders }
+  claim every order in result.orders { is_needed(order.piece, member, round) }
+  claim reports_settled(result, member, round)
+  claim result.is_workable_with(member.stored)
+
+  var orders = List<Order>(), settled = List<Size>()
+  var is_asked = List.filled(round.job.pieces.size, false)  // For each piece that's an original.
+  for at, piece in member.pieces {
+    invariant every other, first in round.job.originals {
+      is_asked[first] == any order in orders { round.job.are_copies(order.piece, other) }
+    }
+
+    invariant every done in 0..at {
+      round.has_settled(member.pieces[done]) or is_asked[round.job.originals[member.pieces[done]]]
+    }
+
+    invariant every order in orders { is_needed(order.piece, member, round) }
+
+    original = round.job.originals[piece]
+    if round.is_settled(piece) {
+      settled.push(piece)
+    } else if not is_asked[original] {
+      is_asked[original] = true
+      rows = if member.stored.has(piece) { none } else { some(round.job.pieces[piece]) }
+      orders.push(Order { piece, rows })
+    }
+  }
+
+  Request { round: round.number, input: round.job.inputs[round.number], orders, settled }
 }
 
 pub fn Coordinator.receive(edit self, now: Duration, worker: Size, reply: Reply) {
@@ -191,6 +222,9 @@ pub fn Coordinator.receive(edit self, now: Duration, worker: Size, reply: Reply)
 
   // However workers have come and gone, no round begins with two of them doing the same job.
   claim if @round.number > old @round.number { @roster.is_without_overlap() }
+
+  // Until then, each worker keeps its pieces, in the order that it got them.
+  claim if @round.number == old @round.number { @roster.only_adds_to(old @roster) }
 
   // The log gains just what happened, at the time that the reply came.
   claim @log

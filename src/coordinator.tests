@@ -95,6 +95,24 @@ test "a stand-in that was only cut off gets back the piece that it was standing 
   expect describe(coordinator.poll(201ms)) == ["0*", "1 0*", "2"]
 }
 
+test "a worker is asked for its first copy of a piece, until any copy is answered" {
+  // Pieces 0 and 2 are copies. Piece 3 is twice piece 0, which doesn't make it one.
+  job = samples.job_of("1 2\n3 4", ["1\n1", "10\n1"], "1 0\n0 1\n1 0\n2 0")
+  var coordinator = Coordinator(Frozen.of(job), 10ms)
+  coordinator.receive(90ms, 2, :holding([2]))
+  expect describe(coordinator.poll(110ms)) == ["0*", "1*", "2 1* 3*", "3*"]
+
+  coordinator.receive(111ms, 0, :answer(answer_to(job, 0, 0)))
+  requests = coordinator.poll(120ms)
+  expect describe(requests) == ["", "1*", "1* 3*", "3*"]
+  expect "{requests.map(request => request.settled)}" == "[[0], [], [2, 0], []]"
+
+  coordinator.receive(121ms, 2, :answer(answer_to(job, 0, 1)))
+  next = coordinator.poll(121ms)
+  expect describe(next) == ["0*", "1*", "2 1* 3*", "3*"]
+  expect next.all(request => request.settled.is_empty())
+}
+
 test "it only gives up after a thousand polls with no reply from anyone" {
   var coordinator = Coordinator(Frozen.of(three_pieces()), 10ms)
   coordinator.receive(1s, 1, :holding([]))

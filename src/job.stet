@@ -14,12 +14,14 @@ pub type Job {
   pub readonly inputs: List<Frozen<Matrix>>,
   pub readonly weights: Matrix,  // A row for each piece, and a column for each block.
   pub readonly pieces: List<Frozen<Matrix>>,
+  pub readonly originals: List<Size>,  // For each piece, the first that has the same weights.
   pub readonly block_height: Size,
 }
   claim 1 <= @weights.width <= @matrix.height() <= @block_height * @weights.width
   claim every input in @inputs { input.height() == @matrix.width }
   claim @pieces.size == @weights.height()
   claim every i in 0..@pieces.size { is_mix(@pieces[i], @matrix, @weights.rows[i], @block_height) }
+  claim identify_copies(@originals, @weights)
 
 // Whether a piece is the sum of the matrix's blocks, each multiplied by its weight.
 spec fn is_mix(piece: Matrix, matrix: Matrix, weights: [Number], height: Int) -> Bool {
@@ -27,6 +29,15 @@ spec fn is_mix(piece: Matrix, matrix: Matrix, weights: [Number], height: Int) ->
     every column in 0..matrix.width {
       piece.at(row, column) == range_list(0, weights.size)
         .sum(block => entry(weights, block) * matrix.at(row * weights.size + block, column))
+    }
+  }
+}
+
+// Whether two pieces have the same original just when they have the same weights.
+spec fn identify_copies(originals: [Size], weights: Matrix) -> Bool {
+  originals.size == weights.rows.size and every piece, original in originals {
+    original < originals.size and every other in 0..originals.size {
+      (originals[other] == original) == (weights.rows[other] == weights.rows[piece])
     }
   }
 }
@@ -80,7 +91,22 @@ pub fn Job.new(
 
   block_height = matrix.height().ceil_div(weights.width)
   pieces = weights.rows.map(row => Frozen.of(mix(matrix, row, block_height)))
-  Job { matrix, inputs, weights, pieces, block_height }
+  Job { matrix, inputs, originals: originals_of(weights), weights, pieces, block_height }
+}
+
+fn originals_of(weights: Matrix) -> List<Size> {
+  claim identify_copies(result, weights)
+
+  var firsts = Map<[Number], Size>(), originals = List<Size>()
+  for piece, row in weights.rows {
+    invariant originals.size == piece
+    invariant every seen, first in firsts { first < piece and weights.rows[first] == seen }
+    invariant every done, original in originals { firsts.get(weights.rows[done]) == original }
+
+    originals.push(firsts.get_or_insert(row, piece))
+  }
+
+  originals
 }
 
 fn mix(matrix: Matrix, weights: [Number], height: Size) -> Matrix {

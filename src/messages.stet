@@ -4,7 +4,14 @@ import ./job { Job }
 import ./matrix { Matrix }
 
 // The coordinator sends each worker one of these, again and again, until the round ends.
-pub data Request { round: Size, input: Frozen<Matrix>, orders: List<Order> }
+pub data Request {
+  round: Size,
+  input: Frozen<Matrix>,
+  orders: List<Order>,
+  // The worker's pieces that this round no longer needs. It can't tell those from what `orders`
+  // leaves out, since a late request also leaves out the pieces that it has been given since.
+  settled: List<Size>,
+}
 
 // A piece to multiply by the input. Its rows come along until the worker says that it has them.
 pub data Order { piece: Size, rows: Frozen<Matrix>? }

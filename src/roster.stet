@@ -3,8 +3,6 @@
 // Worker i owns piece i. A worker that falls silent is taken to have left, and another stands in
 // for it. The silence may only be the network's, so it's still asked for its pieces, and may
 // return.
-import ./matrix { Matrix }
-import ./number { Number }
 
 pub data Member {
   pieces: List<Size>,
@@ -33,25 +31,17 @@ pub type Roster {
 
 pub data Placement { piece: Size, worker: Size }
 
-// `weights` has a row for each piece.
-pub fn Roster.new(weights: Matrix) -> Roster {
-  claim result.members.size == weights.height()
+pub fn Roster.new(originals: [Size]) -> Roster {
+  claim result.members.size == originals.size
   claim every member in result.members {
     member.is_present and member.last_heard == 0s and member.stored.is_empty()
   }
 
   Roster {
-    members: List.filled_by(weights.height(), owner => Member { pieces: [owner] }),
-    holders: List.filled_by(weights.height(), piece => [piece]),
-    originals: originals_of(weights),
+    members: List.filled_by(originals.size, owner => Member { pieces: [owner] }),
+    holders: List.filled_by(originals.size, piece => [piece]),
+    originals,
   }
-}
-
-fn originals_of(weights: Matrix) -> List<Size> {
-  claim result.size == weights.height()
-
-  var firsts = Map<[Number], Size>()
-  List.filled_by(weights.height(), piece => firsts.get_or_insert(weights.rows[piece], piece))
 }
 
 // Whether a worker that's present has this piece to multiply.
@@ -86,6 +76,13 @@ pub spec fn Roster.gone_since(self, before: Roster) -> [Int] {
 pub spec fn Roster.is_reassignment_of(self, before: Roster) -> Bool {
   @members.size == before.members.size and every worker, member in @members {
     member == Member { ..before.members[worker], pieces: member.pieces }
+  }
+}
+
+// Whether each worker still has the pieces that it had, in order and ahead of any new ones.
+pub spec fn Roster.only_adds_to(self, before: Roster) -> Bool {
+  @members.size == before.members.size and every worker, member in @members {
+    before.members[worker].pieces.is_prefix_of(member.pieces)
   }
 }
 
@@ -136,7 +133,7 @@ pub fn Roster.mark_departures(edit self, cutoff: Duration) -> List<Size> {
 
 // Finds a stand-in for each piece that needs one.
 pub fn Roster.place_replacements(edit self) -> List<Placement> {
-  claim @is_reassignment_of(old self)
+  claim @is_reassignment_of(old self) and @only_adds_to(old self)
   claim if @is_anyone_present() {
     every piece in 0..@members.size { @covers(piece) }
   }

@@ -1,5 +1,3 @@
-import ./scheme { Scheme }
-
 fn Roster.pieces(self) -> Text { "{@members.map(member => member.pieces)}" }
 
 // Lets a second pass, in which only these workers are heard from.
@@ -9,7 +7,7 @@ fn Roster.hear_only(edit self, workers: [Size], now: Duration) -> List<Size> {
 }
 
 test "silent workers' pieces are spread over the others, and move on if those leave too" {
-  var roster = Roster(Scheme.combined.weights(4, 2))
+  var roster = Roster([0, 1, 2, 3])
   expect roster.hear_only([2, 3], 1s) == [0, 1]
   expect roster.place_replacements()
     == [Placement { piece: 0, worker: 2 }, Placement { piece: 1, worker: 3 }]
@@ -21,13 +19,13 @@ test "silent workers' pieces are spread over the others, and move on if those le
 }
 
 test "a copy isn't put on the worker that has its twin" {
-  var roster = Roster(Scheme.duplicated.weights(4, 2))
+  var roster = Roster([0, 1, 0, 1])
   _ = roster.hear_only([0, 1, 3], 1s)
   expect roster.place_replacements() == [Placement { piece: 2, worker: 1 }]
 }
 
 test "a worker that returns gets its piece back" {
-  var roster = Roster(Scheme.combined.weights(3, 2))
+  var roster = Roster([0, 1, 2])
   _ = roster.hear_only([2], 1s)
   _ = roster.place_replacements()
   expect roster.hear_from(0, 1s) and not roster.hear_from(0, 1s)
@@ -37,7 +35,7 @@ test "a worker that returns gets its piece back" {
 }
 
 test "nothing is placed when everyone has left" {
-  var roster = Roster(Scheme.combined.weights(2, 1))
+  var roster = Roster([0, 1])
   expect roster.hear_only([], 1s) == [0, 1]
   expect roster.place_replacements() == []
 }
@@ -46,10 +44,10 @@ type Id = Int where 0 <= it < 5
 
 // Each poll hears from the workers that are listed for it, and a round ends after its polls.
 test "a round begins with each piece at the earliest of its holders that's present" (
-  scheme: Scheme,
+  has_copies: Bool,
   rounds: List<List<List<Id>>>,
 ) {
-  var roster = Roster(scheme.weights(5, 2)), now = 0s
+  var roster = Roster(if has_copies { [0, 1, 0, 1, 0] } else { [0, 1, 2, 3, 4] }), now = 0s
   var holders: List<List<Int>> = [[0], [1], [2], [3], [4]]
   for polls in rounds {
     for heard in polls {

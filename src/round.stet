@@ -16,6 +16,7 @@ pub type Round {
   pub readonly number: Size,
   pub readonly answers: List<Answer>,  // The first for each piece.
   is_answered: List<Bool>,             // For each piece.
+  settled: List<Bool>,                 // For each piece that's an original.
   decoder: Decoder,
 }
   claim @number < @job.inputs.size
@@ -23,6 +24,10 @@ pub type Round {
   claim @is_answered.size == @job.pieces.size
   claim every piece, is_answered in @is_answered {
     is_answered == @answers.any(answer => answer.piece == piece)
+  }
+  claim @settled.size == @job.pieces.size
+  claim every piece, original in @job.originals {
+    @settled[original] == settle(@job, @answers, piece)
   }
   claim @decoder.block_count() == @job.block_count()
   claim @decoder.height == @job.block_height and @decoder.width == @job.inputs[@number].width
@@ -60,9 +65,12 @@ pub spec fn Round.awaits(self, answer: Answer) -> Bool {
   answer.round == @number and every earlier in @answers { earlier.piece != answer.piece }
 }
 
-pub spec fn Round.has_settled(self, piece: Int) -> Bool {
-  any answer in @answers { @job.are_copies(answer.piece, piece) }
+// Whether one of these answers is for this piece, or for a copy of it.
+spec fn settle(job: Job, answers: [Answer], piece: Int) -> Bool {
+  any answer in answers { job.are_copies(answer.piece, piece) }
 }
+
+pub spec fn Round.has_settled(self, piece: Int) -> Bool { settle(@job, @answers, piece) }
 
 // Whether the answers so far leave a possibility that this one rules out.
 pub spec fn Round.is_narrowed_by(self, answer: Answer) -> Bool {
@@ -86,7 +94,8 @@ pub fn Round.new(take job: Frozen<Job>, number: Size) -> Round {
   claim not result.is_complete() and result.rank() == 0
 
   decoder = Decoder(job.block_count(), job.block_height, job.inputs[number].width)
-  Round { job, number, answers: [], is_answered: List.filled(job.pieces.size, false), decoder }
+  nothing = List.filled(job.pieces.size, false)
+  Round { job, number, answers: [], is_answered: nothing, settled: nothing, decoder }
 }
 
 pub fn Round.has_answer(self, piece: Size) -> Bool {
@@ -94,6 +103,13 @@ pub fn Round.has_answer(self, piece: Size) -> Bool {
   claim result == @answers.any(answer => answer.piece == piece)
 
   @is_answered[piece]
+}
+
+pub fn Round.is_settled(self, piece: Size) -> Bool {
+  require piece < @job.pieces.size
+  claim result == @has_settled(piece)
+
+  @settled[@job.originals[piece]]
 }
 
 pub fn Round.is_complete(self) -> Bool { @decoder.is_complete() }
@@ -135,6 +151,7 @@ pub fn Round.add(edit self, answer: Answer) -> Verdict {
     @decoder.add(Equation { weights: @job.weights.rows[answer.piece], values: answer.values })
   @answers.push(answer)
   @is_answered[answer.piece] = true
+  @settled[@job.originals[answer.piece]] = true
   if is_new { :new } else { :redundant }
 }
 

@@ -10,8 +10,14 @@ pub type Worker {
   input: Frozen<Matrix>? = none,
   queue: List<Size> = [],      // Pieces to multiply in this round. It's working on the first.
   answers: List<Answer> = [],  // This round's, kept in case a reply is lost.
+  settled: Set<Size> = Set(),  // This round's, kept in case a late request still asks for one.
 }
   claim every answer in @answers { answer.round == @round }
+  // Nothing that it has been told is settled is still waiting its turn.
+  claim every at, piece in @queue { at == 0 or not @settled.has(piece) }
+  // No piece is multiplied twice in a round.
+  claim every piece in @queue { @queue.count(other => other == piece) == 1 }
+  claim every answer in @answers { not @queue.has(answer.piece) }
 
 pub data Task { round: Size, piece: Size }
 
@@ -63,16 +69,34 @@ pub fn Worker.receive(edit self, request: Request) -> List<Reply> {
     }
   }
 
-  // It always replies. Unless the request is from an earlier round, no order is ignored.
+  // It takes as settled just what this round's requests have said is, in whatever order they came.
+  claim every piece: Size {
+    @settled.has(piece)
+      == ((@round == old @round and (old @settled).has(piece))
+        or (@round == request.round and request.settled.has(piece)))
+  }
+
+  // It always replies. Unless the request is from an earlier round, no unsettled order is ignored.
   claim not result.is_empty() and @round == max(old @round, request.round)
   claim if request.round == @round {
     every order in request.orders {
-      @queue.has(order.piece) or has_answer(result, @round, order.piece)
+      @queue.has(order.piece)
+        or has_answer(result, @round, order.piece)
+        or @settled.has(order.piece)
     }
   }
 
-  // Being asked again doesn't set its work back.
-  claim if @round == old @round { (old @queue).is_prefix_of(@queue) }
+  // Within a round it carries on with what it has begun, and drops only what's settled.
+  claim if @round == old @round { @answers == old @answers }
+  claim if @round == old @round and (old @queue).first() is some(begun) {
+    (old @queue).filter(piece => piece == begun or not @settled.has(piece)).is_prefix_of(@queue)
+  }
+
+  // It takes on only what it's asked for, and nothing that's settled.
+  claim every piece in @queue {
+    (@round == old @round and (old @queue).has(piece))
+      or (@round == request.round and request.asks_for(piece) and not @settled.has(piece))
+  }
 
   for done, order in request.orders {
     invariant every i in 0..done { @has_rows(request.orders[i].piece) }
@@ -85,20 +109,28 @@ pub fn Worker.receive(edit self, request: Request) -> List<Reply> {
     @round = request.round
     @queue.clear()
     @answers.clear()
+    @settled.clear()
   }
 
   var replies: List<Reply> = [:holding(@stored.keys())]
   if request.round < @round { return replies }
 
   @input = request.input
+  @settled.extend(request.settled)
+  if @queue.first() is some(begun) {
+    @queue.retain(piece => piece == begun or not @settled.has(piece))
+  }
+
   for done, order in request.orders {
     invariant every earlier in request.orders[..done] {
-      @queue.has(earlier.piece) or has_answer(replies, @round, earlier.piece)
+      @queue.has(earlier.piece)
+        or has_answer(replies, @round, earlier.piece)
+        or @settled.has(earlier.piece)
     }
 
     if @answers.first_where(answer => answer.piece == order.piece) is some(answer) {
       replies.push(:answer(answer))
-    } else if @stored.has(order.piece) {
+    } else if @stored.has(order.piece) and not @settled.has(order.piece) {
       @queue.push_unique(order.piece)
     }
   }
@@ -108,9 +140,9 @@ pub fn Worker.receive(edit self, request: Request) -> List<Reply> {
 
 pub fn Worker.finish_task(edit self) -> Answer {
   require @task() is not none
-  claim identical(@stored, old @stored)
+  claim identical(@stored, old @stored) and identical(@settled, old @settled)
   claim (old self).task() == Task { round: result.round, piece: result.piece }
-  claim @queue == (old @queue)[1..]
+  claim @queue == (old @queue)[1..] and @answers == old @answers + [result]
   claim every job: Job {
     if (old self).fits(job) { @fits(job) and result.fits(job) }
   }
