@@ -171,6 +171,34 @@ test "a worker skips a block that another has answered" with scenarios {
   })
 }
 
+const five_products: [u8] = embed "../test/expected/five_products.txt"
+const five_waits: [u8] = embed "../test/expected/five_waits.txt"
+
+test "a summary has the same waits as a run that prints its products" with scenarios {
+  with_tool(() => {
+    write_file("huge", "100000000000000000000 0\n1 3\n")
+    options = "huge --workers 12 --blocks 6 --rounds 5 --slow 20 --seed 1 --repeat 0"
+    expect run_without([], options)
+      == CommandResult { stdout: five_products.utf8_lossy() + five_waits.utf8_lossy() }
+    expect run_without([], "{options} --summary")
+      == CommandResult { stdout: five_waits.utf8_lossy() }
+  })
+}
+
+test "a summary leaves out the products and nothing else, even if it gives up" (
+  last_leaves: Side,
+  seed: u16,
+) with scenarios {
+  leaving = if last_leaves <= 4 { " --leave 3={last_leaves}" } else { "" }
+  command = "a x y --rounds 4 --workers 3 --seed {seed} --leave 1=1 --leave 2=2{leaving}"
+  with_tool(() => {
+    full = run_command(command)
+    (_, some(rest)) = full.stdout.cut_text("3 workers") else panic("there's no table")
+    expect full.exit_code == Int(last_leaves <= 4)
+    expect run_command("{command} --summary") == CommandResult { ..full, stdout: "3 workers{rest}" }
+  })
+}
+
 test "with no extra workers, the two schemes are the same run" with scenarios {
   with_tool(() => {
     stdout = run_command("a x --rounds 9 --workers 3 --blocks 3 --leave 2=4 --summary").stdout

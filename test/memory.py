@@ -26,3 +26,26 @@ def peak_bytes(arguments, exit_code=0):
 write_matrix("square", SIDE, SIDE)
 peak = peak_bytes("square square --summary --rounds 200")
 assert peak < 100 * MB, f"200 rounds took {peak // MB} MB"
+
+# A column times a row is a large product that's quick to work out. Its entries need 4 bytes each
+# however they're packed, so the allowance is a third of one product for each extra round.
+write_matrix("column", SIDE, 1)
+write_matrix("row", 1, SIDE)
+FEW, MANY = 30, 330
+ALLOWANCE = (MANY - FEW) * SIDE * SIDE * 4 // 3
+
+
+def check_growth(options, exit_code=0):
+    few, many = (
+        peak_bytes(f"column row --summary --rounds {rounds} {options.format(last=rounds)}", exit_code)
+        for rounds in (FEW, MANY)
+    )
+    assert many - few < ALLOWANCE, f"with {options!r}, {few // MB} MB grew to {many // MB} MB"
+
+
+check_growth("--timeline")
+check_growth("--workers 1")
+check_growth("--loss 60 --repeat 60 --late 60")
+check_growth("--slow 50 --slowdown 1000")
+check_growth("--workers 4 --leave 1=2 --leave 2=3 --leave 3=4")
+check_growth("--workers 2 --leave 1={last} --leave 2={last}", exit_code=1)
