@@ -11,12 +11,17 @@ pub data Plan {
   workers: Size,
   blocks: Size,
   conditions: Conditions,
+  keeps_products: Bool = true,
 }
 
 pub data Comparison { combined: Outcome, duplicated: Outcome }
 
 pub fn compare(plan: Plan) -> Comparison {
   claim is_exact(result.combined, plan) and is_exact(result.duplicated, plan)
+
+  // Only the combined run's products are ever printed.
+  claim result.combined.products.are_kept == plan.keeps_products
+  claim not result.duplicated.products.are_kept
 
   // Each scheme gets the plan's workers and blocks, and the same slowness and departures.
   claim before simulation.run(job, conditions) {
@@ -30,7 +35,7 @@ pub fn compare(plan: Plan) -> Comparison {
 
 // Each product that was recovered is the ordinary product of the matrix and that round's input.
 spec fn is_exact(outcome: Outcome, plan: Plan) -> Bool {
-  every round, product in outcome.products {
+  every round, product in outcome.products.recovered {
     round < plan.inputs.size and product.is_product(plan.matrix, plan.inputs[round])
   }
 }
@@ -39,5 +44,5 @@ fn run(plan: Plan, scheme: Scheme) -> Outcome {
   claim is_exact(result, plan)
 
   job = Job(plan.matrix, plan.inputs, scheme.weights(plan.workers, plan.blocks))
-  simulation.run(Frozen.of(job), plan.conditions)
+  simulation.run(Frozen.of(job), plan.conditions, plan.keeps_products and scheme is :combined)
 }

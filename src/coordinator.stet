@@ -1,8 +1,8 @@
 // The rules that the coordinator follows. Whoever runs it passes in the time, hands it each reply,
 // and calls `poll` whenever `next_poll` comes.
 import ./job { Job }
-import ./matrix { Matrix }
 import ./messages { Order, Reply, Request }
+import ./products { Products }
 import ./roster { Member, Roster }
 import ./round { Round, Verdict, determine }
 
@@ -35,13 +35,13 @@ spec fn placement_count(log: [Entry]) -> Int { log.count(entry => entry.note is 
 pub type Coordinator {
   pub readonly round: Round,
   pub readonly roster: Roster,
-  pub readonly products: List<Matrix> = [],
+  pub readonly products: Products,
   pub readonly log: List<Entry> = [],
   pub readonly next_poll: Duration = 0s,
   poll_interval: Duration,
 }
   claim @roster.members.size == @round.job.pieces.size
-  claim every number, product in @products { @round.job.is_result(number, product) }
+  claim every number, product in @products.recovered { @round.job.is_result(number, product) }
   claim finish_times(@log).size == @products.size
   // Each earlier round counted one answer as new for each block, and no more.
   claim new_answer_count(@log) == @round.number * @round.job.block_count() + @round.rank()
@@ -53,14 +53,23 @@ pub type Coordinator {
   }
 
 // There's a worker for each of the job's pieces.
-pub fn Coordinator.new(take job: Frozen<Job>, poll_interval: Duration) -> Coordinator {
+pub fn Coordinator.new(
+  take job: Frozen<Job>,
+  poll_interval: Duration,
+  keeps_products: Bool = true,
+) -> Coordinator {
   require not job.inputs.is_empty(), poll_interval > 0s
-  claim result.round.job == job
+  claim result.round.job == job and result.products.are_kept == keeps_products
   claim every member in result.roster.members {
     member.is_present and member.last_heard == 0s and member.stored.is_empty()
   }
 
-  Coordinator { roster: Roster(job.originals), round: Round(job, 0), poll_interval }
+  Coordinator {
+    roster: Roster(job.originals),
+    round: Round(job, 0),
+    products: Products(keeps_products),
+    poll_interval,
+  }
 }
 
 pub fn Coordinator.is_finished(self) -> Bool { @products.size == @round.job.inputs.size }
@@ -76,7 +85,7 @@ pub fn Coordinator.has_given_up(self, now: Duration) -> Bool {
 // Replaces the workers that have fallen silent, and returns a request for each worker, in order.
 pub fn Coordinator.poll(edit self, now: Duration) -> List<Request> {
   require not @is_finished()
-  claim identical(@round, old @round) and @products == old @products
+  claim identical(@round, old @round) and identical(@products, old @products)
   claim result.size == @roster.members.size
   claim every request in result { request.fits(@round.job) and request.round == @round.number }
 
@@ -185,7 +194,7 @@ fn request_for(member: Member, round: Round) -> Request {
 pub fn Coordinator.receive(edit self, now: Duration, worker: Size, reply: Reply) {
   require not @is_finished(), worker < @roster.members.size
   proved require reply.fits(@round.job)
-  claim @round.job == old @round.job
+  claim @round.job == old @round.job and @products.are_kept == old @products.are_kept
 
   // Any reply shows that its sender is there, and says nothing about the others.
   claim every other, member in @roster.members {
@@ -207,7 +216,7 @@ pub fn Coordinator.receive(edit self, now: Duration, worker: Size, reply: Reply)
       @products.size == old @products.size + 1 and (@is_finished() or @round.answers.is_empty())
     }
   } else {
-    @products == old @products and identical(@round, old @round)
+    identical(@products, old @products) and identical(@round, old @round)
   }
 
   // Such an answer ends the round if, and only if, it and the earlier ones determine the product.

@@ -8,7 +8,9 @@ fn three_pieces() -> Job {
   samples.job_of("1 2\n3 4", ["1\n1", "10\n1"], "1 0\n0 1\n1 1")
 }
 
-fn Coordinator.printed(self) -> List<Text> { @products.map(product => matrix_text.format(product)) }
+fn Coordinator.printed(self) -> List<Text> {
+  @products.kept.map(product => matrix_text.format(product))
+}
 
 // The pieces that each worker is asked for. A star marks one whose rows are sent too.
 fn describe(requests: [Request]) -> List<Text> {

@@ -97,6 +97,7 @@ fn read_plan(options: Options) -> Plan {
     workers: options.workers,
     blocks: options.block_count(matrix.height()),
     conditions: options.conditions(rounds),
+    keeps_products: not options.summary,
   }
 }
 

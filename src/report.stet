@@ -7,7 +7,7 @@ import ./simulation { Outcome }
 
 pub fn products(outcome: Outcome) -> Text {
   var text = ""
-  for round, product in outcome.products {
+  for round, product in outcome.products.kept {
     text.add("Product {round + 1}\n{matrix_text.format(product)}\n")
   }
 

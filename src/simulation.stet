@@ -2,13 +2,13 @@
 import ./conditions { Conditions }
 import ./coordinator { Coordinator, Entry, finish_times, new_answer_count }
 import ./job { Job }
-import ./matrix { Matrix }
 import ./messages { Reply, Request }
 import ./network { Network }
+import ./products { Products }
 import ./worker { Task, Worker }
 
 // There are fewer products than inputs if the coordinator gave up.
-pub data Outcome { products: List<Matrix>, log: List<Entry> }
+pub data Outcome { products: Products, log: List<Entry> }
 
 type Event = request(Request) | reply(Reply) | work_done(Task)
 
@@ -54,9 +54,10 @@ type Simulation {
     item.worker < @workers.size and item.event.suits(@workers[item.worker])
   }
 
-pub fn run(job: Frozen<Job>, conditions: Conditions) -> Outcome {
+pub fn run(job: Frozen<Job>, conditions: Conditions, keeps_products: Bool = true) -> Outcome {
   require not job.inputs.is_empty()
-  claim every round, product in result.products { job.is_result(round, product) }
+  claim every round, product in result.products.recovered { job.is_result(round, product) }
+  claim result.products.are_kept == keeps_products
   claim finish_times(result.log).size == result.products.size
   claim if result.products.size == job.inputs.size {
     new_answer_count(result.log) == job.inputs.size * job.block_count()
@@ -68,7 +69,7 @@ pub fn run(job: Frozen<Job>, conditions: Conditions) -> Outcome {
   // It stops short for no reason but a long silence.
   claim if result.products.size < job.inputs.size { last Coordinator.has_given_up returned true }
 
-  var simulation = Simulation(job, conditions)
+  var simulation = Simulation(job, conditions, keeps_products)
   while not simulation.is_over() {
     invariant simulation.coordinator.round.job == job
 
@@ -78,10 +79,14 @@ pub fn run(job: Frozen<Job>, conditions: Conditions) -> Outcome {
   simulation.outcome()
 }
 
-fn Simulation.new(job: Frozen<Job>, conditions: Conditions) -> Simulation {
+fn Simulation.new(
+  job: Frozen<Job>,
+  conditions: Conditions,
+  keeps_products: Bool = true,
+) -> Simulation {
   Simulation {
     conditions,
-    coordinator: Coordinator(job, conditions.poll_interval()),
+    coordinator: Coordinator(job, conditions.poll_interval(), keeps_products),
     workers: List.filled(job.pieces.size, Worker()),
     network: conditions.network(),
   }

@@ -7,6 +7,7 @@ import ./number { Number }
 import ./round { Verdict }
 import ./samples { Cells, Side }
 import ./scheme { Scheme }
+import ./matrix { Matrix }
 
 const no_faults = Faults { delay: 0s, loss: 0, repeat: 0, late: 0 }
 
@@ -22,7 +23,7 @@ fn sample_job(scheme: Scheme, rounds: Size) -> Frozen<Job> {
 }
 
 fn has_every_product(outcome: Outcome, job: Job) -> Bool {
-  outcome.products.map(product => matrix_text.format(product))
+  outcome.products.kept.map(product => matrix_text.format(product))
     == job.inputs.map(input => samples.plain_product(job.matrix, input))
 }
 
@@ -271,7 +272,7 @@ test "it gives up if nobody can be reached, and keeps the rounds that it finishe
   expect run(sample_job(:combined, 3), Conditions {
     ..calm(1),
     faults: Faults { ..no_faults, loss: 100 },
-  }).products.is_empty()
+  }).products.size == 0
 }
 
 fn lone_worker_job() -> Frozen<Job> { Frozen.of(samples.job_of("1 2\n3 4", ["10\n1"], "1")) }
