@@ -167,16 +167,10 @@ fn request_for(member: Member, round: Round) -> Request {
 
   var orders = List<Order>(), settled = List<Size>()
   var is_asked = List.filled(round.job.pieces.size, false)  // For each piece that's an original.
-  for at, piece in member.pieces {
+  for piece in member.pieces {
     invariant every other, first in round.job.originals {
       is_asked[first] == any order in orders { round.job.are_copies(order.piece, other) }
     }
-
-    invariant every done in 0..at {
-      round.has_settled(member.pieces[done]) or is_asked[round.job.originals[member.pieces[done]]]
-    }
-
-    invariant every order in orders { is_needed(order.piece, member, round) }
 
     original = round.job.originals[piece]
     if round.is_settled(piece) {

@@ -16,7 +16,7 @@ pub type Worker {
   // Nothing that it has been told is settled is still waiting its turn.
   claim every at, piece in @queue { at == 0 or not @settled.has(piece) }
   // No piece is multiplied twice in a round.
-  claim every piece in @queue { @queue.count(other => other == piece) == 1 }
+  claim every piece: Size { @queue.count(other => other == piece) <= 1 }
   claim every answer in @answers { not @queue.has(answer.piece) }
 
 pub data Task { round: Size, piece: Size }
