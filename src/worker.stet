@@ -14,7 +14,7 @@ pub type Worker {
 }
   claim every answer in @answers { answer.round == @round }
   // Nothing that it has been told is settled is still waiting its turn.
-  claim every at, piece in @queue { at == 0 or not @settled.has(piece) }
+  claim every piece in @queue { piece == @queue[0] or not @settled.has(piece) }
   // No piece is multiplied twice in a round.
   claim every piece: Size { @queue.count(other => other == piece) <= 1 }
   claim every answer in @answers { not @queue.has(answer.piece) }
