@@ -53,7 +53,7 @@ minute on 1,000. Two such matrices take about a minute on 400.
 
 **Use `--summary` for many rounds.** It recovers each product, but keeps only the record of what
 happened: 2,000 rounds at 200 × 200 take 14 MB and about 45 s. Without it, every product stays in
-memory until it's printed at the end, which at 1000 × 1000 is about 20 MB a round.
+memory until it's printed at the end, which at 1000 × 1000 is about 30 MB a round.
 
 ## What's proved, and what's only tested
 The proofs are about runs that return, and hold for any weights and any order of messages. They
