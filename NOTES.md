@@ -11,11 +11,15 @@ None.
 5. When a worker leaves, its pieces go to workers that are still there, so I get my product as long
    as one worker remains, unless 1,000 polls in a row bring no reply from anyone. Heavy loss can do
    that even if nobody has left.
-6. The comparison is fair: both schemes get the same slow workers and the same departures.
+6. The comparison is fair: both schemes, at every block count, meet the same measured speeds, slow
+   workers and departures.
 7. Within a round, no worker begins a piece that it has been told is settled, or a copy of one that
    it has multiplied.
 8. Skipping never costs me a product: at each poll, while any worker is believed to be there, every
    unsettled piece or a copy of it is asked of such a worker.
+9. Each row of a sweep has just the waits that I get by running that block count alone, with the same
+   other options, on any network.
+10. What a sweep calls best finished, and no finished run of its scheme has a smaller total.
 
 ## Other rules
 - Replies determine the answer when their weights and values alone leave only one possibility. The
@@ -49,3 +53,32 @@ None.
   different messages.
 - A matrix file's lines end with LF, CR LF or CR, and only spaces and tabs separate numbers. Blank
   lines are skipped. A file with no numbers is refused.
+
+### With `--speeds`
+- The file is written like a matrix, with a column for each worker and a line for each round. A figure
+  is the microseconds for one row times one column, from 1 to 1,000,000. A bad one is refused even on
+  a line that no round uses. After the last line, rounds start again at the first.
+- A piece takes its worker's figure, times its rows, times the columns of that round's input, with no
+  random spread. Every piece counts as the matrix's height divided by the blocks, rounded up. A
+  stand-in works at its own speed.
+- `--workers` defaults to the file's columns, and any other number is refused. `--rounds` defaults to
+  the file's lines or the number of inputs, whichever is more. It may be fewer than the lines, but not
+  than the inputs.
+- `--slow` defaults to 0. If it's given, the same workers are slow in the same rounds as without the
+  file, and take `--slowdown` times as long.
+- Silence is measured in poll intervals. So rounds that are shorter than one, each of which begins
+  with a poll, bring a suspected departure or giving up no sooner.
+
+### With `--sweep`
+- It runs both schemes at each block count from 1 to the workers or the matrix's height, whichever is
+  less, or else at those given by `--blocks`, each once, in rising order. One bad count refuses the
+  whole sweep. Without `--sweep`, only the last `--blocks` is looked at.
+- With a run's n waits in rising order, the median is at place n/2 and the 95th at place 95n/100, each
+  rounded up, counting from 1.
+- A scheme's best has the least total wait, before rounding. A tie goes to more blocks.
+- A run that gives up shows "gave up" in all four columns, and the sweep goes on. If none of a scheme's
+  runs finishes, its best is "none", and the last line is left out. The exit code is 1 only if no
+  combined run finishes.
+- It's refused without `--speeds`, or with `--timeline`. `--summary` changes nothing.
+- Every run recovers each exact product, and prints none. A sweep takes about as much memory as its
+  largest run does with `--summary`.
