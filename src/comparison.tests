@@ -8,11 +8,13 @@ const rounds = 4
 
 fn expect_modeled_waits(workers: Size, blocks: Size, conditions: Conditions) {
   matrix = Frozen.of(samples.filled(12, 2, [3, -1, 4, 1, -5, 9, 2]))
-  inputs = List.filled_by(rounds, round => Frozen.of(samples.filled(2, 1, [round, 7])))
+  widths: List<Int> = [1, 3, 2, 1]
+  inputs = List.filled_by(rounds, round => Frozen.of(samples.filled(2, widths[round], [round, 7])))
   both = compare(Plan { matrix, inputs, workers, blocks, conditions })
-  expect both.combined.waits() == timing_model.waits(:combined, workers, blocks, rounds, conditions)
+  expect both.combined.waits()
+    == timing_model.waits(:combined, workers, blocks, rounds, conditions, 12, widths)
   expect both.duplicated.waits()
-    == timing_model.waits(:duplicated, workers, blocks, rounds, conditions)
+    == timing_model.waits(:duplicated, workers, blocks, rounds, conditions, 12, widths)
 }
 
 test "at each size up to 12 workers, both schemes lose the same holders of a block" {
@@ -69,5 +71,26 @@ test "whoever leaves, both schemes' waits are what one set of speeds and departu
   })
 
   conditions = Conditions { seed, faults: no_faults, slow, slowdown, departures }
+  expect_modeled_waits(workers, min(sizes.0, sizes.1), conditions)
+}
+
+test "with measured speeds, the waits are the model's for long pieces, short ones and ties" (
+  sizes: (Dozen, Dozen),
+  lines: samples.Side,
+  multiples: [Dozen; 13],
+  seed: Int,
+  slow: Percent,
+  leaving: List<(u8, u8)>,
+) {
+  workers = max(sizes.0, sizes.1)
+  departures = leaving.map(((worker, round)) => Departure {
+    worker: Int(worker) % workers,
+    round: Int(round) % rounds,
+  })
+
+  // With the last of these, answers often come at the very time of a poll.
+  unit = each(1, 997, 17_500)
+  speeds = samples.speeds_of(lines, workers, multiples.map(multiple => multiple * unit))
+  conditions = Conditions { seed, faults: no_faults, slow, slowdown: 3, departures, speeds }
   expect_modeled_waits(workers, min(sizes.0, sizes.1), conditions)
 }

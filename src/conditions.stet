@@ -2,10 +2,12 @@
 // seed, the worker and the round, so two schemes meet the same ones.
 import random
 import ./network { Faults, Network, Percent, happens, up_to }
+import ./speeds { Speeds }
 
 pub type Slowdown = Int where 1 <= it <= 1000
 
-// A worker that isn't slow takes 80 to 120 ms over a piece, whatever its size.
+// Without measured speeds, a worker that isn't slow takes 80 to 120 ms over a piece, whatever its
+// size.
 const least_work = 80ms
 const work_spread = 40ms
 
@@ -18,13 +20,30 @@ pub data Conditions {
   slow: Percent,  // The chance that a worker is slow for a round.
   slowdown: Slowdown,
   departures: List<Departure>,
+  speeds: Frozen<Speeds>? = none,
 }
+
+// A piece's rows, and the columns of the input that it's multiplied by.
+pub data WorkSize { rows: Size, columns: Size }
 
 pub fn Conditions.network(self) -> Network { Network(@faults, random.new(@seed)) }
 
-pub fn Conditions.work_time(self, worker: Size, round: Size) -> Duration {
+pub fn Conditions.work_time(self, worker: Size, round: Size, size: WorkSize) -> Duration {
+  // A measured speed has no spread, and only a slow worker departs from it.
+  claim if @speeds is some(speeds) {
+    spec measured = 1us * speeds.figure(worker, round) * size.rows * size.columns
+    (@slow < 100 and result == measured) or (@slow > 0 and result == measured * @slowdown)
+  }
+
   var rng = random.stream(random.stream(@seed, round).next(), worker)
-  usual = least_work + up_to(edit rng, work_spread)
+
+  // This is drawn even if it isn't used, so that the same workers are slow either way.
+  unmeasured = least_work + up_to(edit rng, work_spread)
+  usual = match @speeds {
+    some(speeds) => 1us * speeds.figure(worker, round) * size.rows * size.columns
+    none => unmeasured
+  }
+
   if happens(edit rng, @slow) { usual * @slowdown } else { usual }
 }
 

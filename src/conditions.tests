@@ -1,8 +1,18 @@
-// The times that 30 workers take in each of 30 rounds.
-fn work_times(slow: Percent) -> List<List<Duration>> {
+import ./samples
+
+// The times that 30 workers take in each of 30 rounds, over 3 rows and 5 columns.
+fn work_times(
+  slow: Percent,
+  speeds: Frozen<Speeds>? = none,
+  seed: Int = 1,
+) -> List<List<Duration>> {
   faults = Faults { delay: 0s, loss: 0, repeat: 0, late: 0 }
-  conditions = Conditions { seed: 1, faults, slow, slowdown: 7, departures: [] }
-  List.filled_by(30, worker => List.filled_by(30, round => conditions.work_time(worker, round)))
+  conditions = Conditions { seed, faults, slow, slowdown: 7, departures: [], speeds }
+  size = WorkSize { rows: 3, columns: 5 }
+  List.filled_by(
+    30,
+    worker => List.filled_by(30, round => conditions.work_time(worker, round, size)),
+  )
 }
 
 expect work_times(0).all(times => times.all(time => 80ms <= time <= 120ms))
@@ -14,4 +24,13 @@ test "slowness moves from worker to worker, and from round to round" {
     expect 0 < times[at].count(time => time > 120ms) < 30
     expect 0 < times.count(worker => worker[at] > 120ms) < 30
   }
+}
+
+test "the same workers are slow in the same rounds, with measured speeds or without" (
+  slow: Percent,
+  seed: Int,
+) {
+  expect work_times(slow, samples.speeds_of(1, 30, [2000]), seed)
+    == work_times(slow, none, seed)
+      .map(times => times.map(time => if time > 120ms { 210ms } else { 30ms }))
 }

@@ -5,6 +5,7 @@ import ./matrix { Matrix }
 import ./matrix_text
 import ./messages { Answer }
 import ./number { Number }
+import ./speeds { Speeds }
 
 pub type Side = Int where 1 <= it <= 7
 pub type Cells = List<Int> where it.size > 0
@@ -20,6 +21,10 @@ pub fn filled(height: Size, width: Size, cells: Cells, start: Size = 0) -> Matri
   })
 
   Matrix(width, rows)
+}
+
+pub fn speeds_of(lines: Size, workers: Size, figures: Cells) -> Frozen<Speeds> {
+  Frozen.of(Speeds(filled(lines, workers, figures)) catch _ { panic("not speeds") })
 }
 
 // The textbook's three loops, which share no arithmetic with the program.

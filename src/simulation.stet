@@ -1,5 +1,5 @@
 // Runs a coordinator and its workers on a simulated clock and network.
-import ./conditions { Conditions }
+import ./conditions { Conditions, WorkSize }
 import ./coordinator { Coordinator, Entry, finish_times, new_answer_count }
 import ./job { Job }
 import ./messages { Reply, Request }
@@ -63,7 +63,7 @@ pub fn run(job: Frozen<Job>, conditions: Conditions, keeps_products: Bool = true
     new_answer_count(result.log) == job.inputs.size * job.block_count()
   }
 
-  claim before Conditions.work_time(used, _, _) { used == conditions }
+  claim before Conditions.work_time(used, _, _, _) { used == conditions }
   claim before Conditions.has_left(used, _, _) { used == conditions }
 
   // It stops short for no reason but a long silence.
@@ -135,7 +135,9 @@ fn Simulation.handle(edit self, worker: Size, event: Event) {
   }
 
   if @workers[worker].task() is some(task) and was_doing != task {
-    @schedule(@conditions.work_time(worker, task.round), worker, :work_done(task))
+    job = @coordinator.round.job
+    size = WorkSize { rows: job.block_height, columns: job.inputs[task.round].width }
+    @schedule(@conditions.work_time(worker, task.round, size), worker, :work_done(task))
   }
 }
 

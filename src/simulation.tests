@@ -59,8 +59,11 @@ test "on a faulty network, any one worker that stays is enough" (
 
 test "with a perfect network, the wait is just what the workers' speeds make it" (seed: Int) {
   conditions = Conditions { ..calm(seed), slow: 40 }
-  times =
-    List.filled_by(3, round => List.filled_by(12, worker => conditions.work_time(worker, round)))
+  size = WorkSize { rows: 2, columns: 1 }
+  times = List.filled_by(
+    3,
+    round => List.filled_by(12, worker => conditions.work_time(worker, round, size)),
+  )
 
   // Combined pieces wait for the sixth fastest worker, and copies for the slowest pair.
   expect run(sample_job(:combined, 3), conditions).waits() == times.map(round => round.sorted()[5])

@@ -1,6 +1,6 @@
 // The waits that the rules in NOTES.md give on a perfect network. There are no messages or matrices
-// here, and all that it shares with the program is the workers' speeds.
-import ./conditions { Conditions }
+// here, and all that it shares with the program is the speeds that are drawn from the seed.
+import ./conditions { Conditions, WorkSize }
 import ./scheme { Scheme }
 
 const poll_interval = 35ms
@@ -9,22 +9,29 @@ type Model {
   scheme: Scheme,
   blocks: Size,
   conditions: Conditions,
+  height: Size,
+  widths: List<Int>,
   pieces: List<List<Int>>,  // Each worker's, in the order that it multiplies them.
   last_heard: List<Duration>,
 }
 
-// Stops at the first round that everyone has left.
+// Stops at the first round that everyone has left. The matrix's height and the inputs' widths,
+// which go round, only matter with measured speeds.
 pub fn waits(
   scheme: Scheme,
   workers: Size,
   blocks: Size,
   rounds: Size,
   conditions: Conditions,
+  height: Size = 1,
+  widths: List<Int> = [1],
 ) -> List<Duration> {
   var model = Model {
     scheme,
     blocks,
     conditions,
+    height,
+    widths,
     pieces: List.filled_by(workers, worker => [worker]),
     last_heard: List.filled(workers, 0s),
   }
@@ -45,6 +52,18 @@ pub fn waits(
 }
 
 fn Model.workers(self) -> List<Int> { List.filled_by(@pieces.size, worker => worker) }
+
+fn Model.work_time(self, worker: Size, round: Size) -> Duration {
+  unmeasured = Conditions { ..@conditions, speeds: none }
+  any_size = WorkSize { rows: 1, columns: 1 }
+  drawn = unmeasured.work_time(worker, round, any_size)
+  speeds = @conditions.speeds else return drawn
+
+  slowdown = drawn / Conditions { ..unmeasured, slow: 0 }.work_time(worker, round, any_size)
+  figure = speeds.lines[round % speeds.lines.size][worker]
+  rows = (@height + @blocks - 1) / @blocks
+  1us * (figure * rows * @widths[round % @widths.size] * slowdown)
+}
 
 // Returns when the round ends.
 fn Model.finish_round(edit self, round: Size, start: Duration, remaining: [Int]) -> Duration {
@@ -79,7 +98,7 @@ fn Model.plan_work(
   now: Duration,
   edit done_at: Map<Int, Duration>,
 ) {
-  work_time = @conditions.work_time(worker, round)
+  work_time = @work_time(worker, round)
   var needless =
     Set.of(done_at.keys().filter(piece => done_at[piece] < now).map(piece => @content(piece)))
   var free_at = now
