@@ -8,6 +8,11 @@ import ./matrix { Matrix }
 import ./matrix_text
 import ./network { Delay, Faults, Percent }
 import ./report
+import ./speeds { Speeds }
+
+// These are the defaults without --speeds.
+const usual_workers = 12
+const usual_slow = 20
 
 type Count = Int where 1 <= it <= 0xffff_ffff
 type Inputs = List<cli.File> where it.size > 0
@@ -16,24 +21,31 @@ type Inputs = List<cli.File> where it.size > 0
 data Options {
   matrix: cli.File,
   inputs: Inputs,
-  workers: Count = 12,          // how many workers there are
-  blocks: Count?,               // how many blocks to cut MATRIX into, if not half of --workers
-  rounds: Count?,               // go round the inputs until this many products are done
+  // measured microseconds for a row times a column (1 to 1000000): a column for each worker, and a
+  // line for each round
+  speeds: cli.File?,
+  workers: Count?,  // how many workers there are (12 by default, or the columns of --speeds)
+  blocks: Count?,   // how many blocks to cut MATRIX into, if not half of --workers
+  // go round the inputs until this many products are done (by default, the number of inputs or of
+  // lines in --speeds, whichever is more)
+  rounds: Count?,
   leave: List<(Count, Count)>,  // a worker leaves as a round begins
-  slow: Percent = 20,           // the chance that a worker is slow for a round
-  slowdown: Slowdown = 10,      // how many times as long a slow worker takes
-  delay: Delay = 5ms,           // a message's usual travel time
-  loss: Percent = 5,            // the chance that a message is lost
-  repeat: Percent = 5,          // the chance that a message arrives twice
-  late: Percent = 5,            // the chance that a message is up to 500ms late
-  seed: Int = 1,                // the same seed gives the same run
-  summary: Bool,                // leave out the products
-  timeline: Bool,               // first list what the coordinator saw and did, with combined pieces
+  // the chance that a worker is slow for a round (20 by default, or 0 with --speeds)
+  slow: Percent?,
+  slowdown: Slowdown = 10,  // how many times as long a slow worker takes
+  delay: Delay = 5ms,       // a message's usual travel time
+  loss: Percent = 5,        // the chance that a message is lost
+  repeat: Percent = 5,      // the chance that a message arrives twice
+  late: Percent = 5,        // the chance that a message is up to 500ms late
+  seed: Int = 1,            // the same seed gives the same run
+  summary: Bool,            // leave out the products
+  timeline: Bool,           // first list what the coordinator saw and did, with combined pieces
 }
 
 Options is cli.Cli {
   matrix as "MATRIX",
   inputs as "INPUT",
+  speeds as "--speeds FILE",
   leave as "--leave WORKER=ROUND",
   slow as "--slow PERCENT",
   loss as "--loss PERCENT",
@@ -60,15 +72,29 @@ fn read_input(file: cli.File, width: Size) -> Matrix {
   input
 }
 
-fn Options.round_count(self) -> Size {
-  rounds = Size(@rounds else return @inputs.size)
+fn read_speeds(file: cli.File) -> Speeds {
+  figures = read_matrix(file)
+  Speeds(figures) catch e { refuse("{file.text()}: {e}") }
+}
+
+fn Options.worker_count(self, speeds: Frozen<Speeds>?) -> Size {
+  columns = speeds?.workers else return @workers else usual_workers
+  if @workers is some(workers) and workers != columns {
+    refuse("--workers isn't the number of columns in --speeds, which is {columns}")
+  }
+
+  columns
+}
+
+fn Options.round_count(self, speeds: Frozen<Speeds>?) -> Size {
+  rounds = Size(@rounds else return max(@inputs.size, speeds?.lines.size else 0))
   if rounds < @inputs.size { refuse("--rounds is less than the number of inputs") }
   rounds
 }
 
-fn Options.block_count(self, height: Size) -> Size {
-  blocks = Size(@blocks else return min(@workers.ceil_div(2), height))
-  if blocks > @workers { refuse("--blocks is more than --workers") }
+fn Options.block_count(self, workers: Size, height: Size) -> Size {
+  blocks = Size(@blocks else return min(workers.ceil_div(2), height))
+  if blocks > workers { refuse("--blocks is more than --workers") }
   if blocks > height {
     refuse("--blocks is more than the matrix's height, which is {height}")
   }
@@ -76,27 +102,30 @@ fn Options.block_count(self, height: Size) -> Size {
   blocks
 }
 
-fn Options.conditions(self, rounds: Size) -> Conditions {
+fn Options.conditions(self, workers: Size, rounds: Size, speeds: Frozen<Speeds>?) -> Conditions {
   departures = @leave.map(((worker, round)) => {
-    if worker > @workers { refuse("--leave: there's no worker {worker}") }
+    if worker > workers { refuse("--leave: there's no worker {worker}") }
     if round > rounds { refuse("--leave: there's no round {round}") }
     Departure { worker: worker - 1, round: round - 1 }
   })
 
   faults = Faults { delay: @delay, loss: @loss, repeat: @repeat, late: @late }
-  Conditions { seed: @seed, faults, slow: @slow, slowdown: @slowdown, departures }
+  slow: Percent = @slow else if speeds is none { usual_slow } else { 0 }
+  Conditions { seed: @seed, faults, slow, slowdown: @slowdown, departures, speeds }
 }
 
 fn read_plan(options: Options) -> Plan {
-  rounds = options.round_count()
+  speeds = options.speeds.map(file => Frozen.of(read_speeds(file)))
+  workers = options.worker_count(speeds)
+  rounds = options.round_count(speeds)
   matrix = Frozen.of(read_matrix(options.matrix))
   inputs = options.inputs.map(file => Frozen.of(read_input(file, matrix.width)))
   Plan {
     matrix,
     inputs: List.filled_by(rounds, round => inputs[round % inputs.size]),
-    workers: options.workers,
-    blocks: options.block_count(matrix.height()),
-    conditions: options.conditions(rounds),
+    workers,
+    blocks: options.block_count(workers, matrix.height()),
+    conditions: options.conditions(workers, rounds, speeds),
     keeps_products: not options.summary,
   }
 }

@@ -249,6 +249,85 @@ test "options that don't fit together are refused" with scenarios {
   })
 }
 
+const perfect_network = "--delay 0ms --loss 0 --late 0 --repeat 0"
+
+// Adds a file of these speeds, a matrix of twelve rows and a vector.
+fn with_speeds(speeds: Str, scene: fn()) {
+  with_tool(() => {
+    write_file("speeds.txt", speeds)
+    write_file("twelve", List.filled_by(12, row => "{row + 1} {5 - 2 * row}\n").join(""))
+    write_file("vector", "1\n-2\n")
+    scene()
+  })
+}
+
+const measured_products: [u8] = embed "../test/expected/measured_products.txt"
+const measured_stand_in: [u8] = embed "../test/expected/measured_stand_in.txt"
+const measured_slowdown: [u8] = embed "../test/expected/measured_slowdown.txt"
+
+test "measured speeds give the workers, the rounds and each piece's time" with scenarios {
+  with_speeds("10000 90000 11000 80000\n7000 8000 9000 6000\n50000 12000 40000 13000\n", () => {
+    write_file("five", "1 2\n3 -4\n5 6\n-7 8\n9 10\n")
+    write_file("huge", "100000000000000000000 0\n1 3\n")
+    expect run_command("five vector huge --speeds speeds.txt {perfect_network}")
+      == CommandResult { stdout: measured_products.utf8_lossy() }
+  })
+}
+
+test "a stand-in works at its own speed, and a long piece isn't a departure" with scenarios {
+  with_speeds("9000 4000 1000000\n9100 6000 20000\n", () => {
+    write_file("wide", "1 1 1 1 1 1 1 1 1 1\n2 2 2 2 2 2 2 2 2 2\n")
+    options = "--workers 3 --summary --blocks 3 --rounds 4 --leave 1=2"
+    expect run_command("twelve wide vector --speeds speeds.txt {options} {perfect_network}")
+      == CommandResult { stdout: measured_stand_in.utf8_lossy() }
+  })
+}
+
+test "a slow worker takes a multiple of its measured time" with scenarios {
+  with_speeds("10000 11000 12000 13000 14100 15200\n", () => {
+    options = "--summary --rounds 5 --slow 30 --slowdown 4 --seed 5"
+    expect run_command("twelve vector --speeds speeds.txt {options} {perfect_network}")
+      == CommandResult { stdout: measured_slowdown.utf8_lossy() }
+  })
+}
+
+test "there may be fewer rounds than lines of speeds, but not fewer than inputs" with scenarios {
+  with_speeds("100\n200\n\n300\n", () => {
+    expect run_command("a x y --speeds speeds.txt").stdout.count("Round ") == 3
+    expect run_command("a x y x y --speeds speeds.txt").stdout.count("Round ") == 4
+    expect run_command("a x y --speeds speeds.txt --rounds 2").stdout.count("Round ") == 2
+    expect run_command("a x y --speeds speeds.txt --rounds 1")
+      == refusal("--rounds is less than the number of inputs")
+  })
+}
+
+test "a file of speeds that can't be used is named" with scenarios {
+  with_speeds("100 200\n100 0\n", () => {
+    bad_figure = refusal("speeds.txt: round 2: worker 2's figure isn't from 1 to 1,000,000")
+    expect run_command("a x --speeds speeds.txt") == bad_figure
+    expect run_command("a x --speeds speeds.txt --rounds 1") == bad_figure
+    expect run_command("a x --speeds missing") == refusal("missing: no such file or folder")
+    expect run_command("a x --speeds bad") == refusal("bad: line 1: entry 2 isn't a whole number")
+    write_file("empty", "\n")
+    expect run_command("a x --speeds empty") == refusal("empty: there are no numbers")
+  })
+}
+
+test "options that don't fit the speeds are refused" with scenarios {
+  with_speeds("100 200\n300 400\n", () => {
+    command = "a x --speeds speeds.txt"
+    for workers in [1, 3, 12] {
+      expect run_command("{command} --workers {workers}")
+        == refusal("--workers isn't the number of columns in --speeds, which is 2")
+    }
+
+    expect run_command("{command} --blocks 3") == refusal("--blocks is more than --workers")
+    expect run_command("{command} --leave 3=1") == refusal("--leave: there's no worker 3")
+    expect run_command("{command} --leave 2=3") == refusal("--leave: there's no round 3")
+    expect run_command("{command} --leave 2=2").exit_code == 0
+  })
+}
+
 test "a reader that goes away ends the tool with 141" with scenarios {
   with_tool(() => {
     process = start_command("a x")
