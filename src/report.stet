@@ -4,6 +4,7 @@ import ./comparison { Comparison, Plan }
 import ./coordinator { Note }
 import ./matrix_text
 import ./simulation { Outcome }
+import ./wait_stats { total }
 
 pub fn products(outcome: Outcome) -> Text {
   var text = ""
@@ -93,14 +94,6 @@ pub fn summary(plan: Plan, comparison: Comparison) -> Text {
 
 fn count(outcome: Outcome, tally: Tally) -> Int {
   outcome.log.count(entry => tally_for(entry.note) == tally)
-}
-
-// A run that gave up has no total to compare.
-fn total(waits: [Duration], rounds: Size) -> Duration? {
-  if waits.size < rounds { return none }
-  var sum = 0s
-  for wait in waits { sum += wait }
-  sum
 }
 
 fn wait_text(wait: Duration?) -> Text {
