@@ -9,6 +9,7 @@ import ./matrix_text
 import ./network { Delay, Faults, Percent }
 import ./report
 import ./speeds { Speeds }
+import ./sweep
 
 // These are the defaults without --speeds.
 const usual_workers = 12
@@ -24,8 +25,13 @@ data Options {
   // measured microseconds for a row times a column (1 to 1000000): a column for each worker, and a
   // line for each round
   speeds: cli.File?,
+  // try both schemes at every block count, and print only their waits and which is best; it needs
+  // --speeds, and can't have --timeline
+  sweep: Bool,
   workers: Count?,  // how many workers there are (12 by default, or the columns of --speeds)
-  blocks: Count?,   // how many blocks to cut MATRIX into, if not half of --workers
+  // how many blocks to cut MATRIX into, if not half of --workers; --sweep tries each that's given,
+  // and otherwise the last wins
+  blocks: List<Text>,
   // go round the inputs until this many products are done (by default, the number of inputs or of
   // lines in --speeds, whichever is more)
   rounds: Count?,
@@ -46,6 +52,7 @@ Options is cli.Cli {
   matrix as "MATRIX",
   inputs as "INPUT",
   speeds as "--speeds FILE",
+  blocks as "--blocks N",
   leave as "--leave WORKER=ROUND",
   slow as "--slow PERCENT",
   loss as "--loss PERCENT",
@@ -53,8 +60,14 @@ Options is cli.Cli {
   late as "--late PERCENT"
 }
 
+// One use of --blocks. It's parsed apart from the rest, since one that a later use overrides
+// needn't be valid, as with any other option.
+data BlocksOption { blocks: Count }
+
+BlocksOption is cli.Cli
+
 type BadInput { message: Text }
-type GaveUp { round: Int }
+type GaveUp = in_round(Int) | at_every_block_count
 
 fn refuse(message: Str) -> never { fail BadInput { message } }
 
@@ -92,14 +105,28 @@ fn Options.round_count(self, speeds: Frozen<Speeds>?) -> Size {
   rounds
 }
 
-fn Options.block_count(self, workers: Size, height: Size) -> Size {
-  blocks = Size(@blocks else return min(workers.ceil_div(2), height))
-  if blocks > workers { refuse("--blocks is more than --workers") }
-  if blocks > height {
-    refuse("--blocks is more than the matrix's height, which is {height}")
+// In rising order. Without --sweep there's just one.
+fn Options.block_counts(self, workers: Size, height: Size) -> List<Size> {
+  if @blocks.is_empty() {
+    if @sweep {
+      return List.filled_by(min(workers, height), at => Size(at + 1))
+    }
+
+    return [min(workers.ceil_div(2), height)]
   }
 
-  blocks
+  var counts = List<Size>()
+  for text in if @sweep { @blocks[..] } else { @blocks.last_items(1) } {
+    blocks = cli.parse<BlocksOption>("outrun", ["--blocks={text}"]).blocks
+    if blocks > workers { refuse("--blocks is more than --workers") }
+    if blocks > height {
+      refuse("--blocks is more than the matrix's height, which is {height}")
+    }
+
+    counts.push_unique(blocks)
+  }
+
+  counts.sorted()
 }
 
 fn Options.conditions(self, workers: Size, rounds: Size, speeds: Frozen<Speeds>?) -> Conditions {
@@ -114,24 +141,40 @@ fn Options.conditions(self, workers: Size, rounds: Size, speeds: Frozen<Speeds>?
   Conditions { seed: @seed, faults, slow, slowdown: @slowdown, departures, speeds }
 }
 
-fn read_plan(options: Options) -> Plan {
+// Returns the plan for the first block count, and all the counts.
+fn read_plan(options: Options) -> (Plan, List<Size>) {
   speeds = options.speeds.map(file => Frozen.of(read_speeds(file)))
   workers = options.worker_count(speeds)
   rounds = options.round_count(speeds)
   matrix = Frozen.of(read_matrix(options.matrix))
   inputs = options.inputs.map(file => Frozen.of(read_input(file, matrix.width)))
-  Plan {
+  block_counts = options.block_counts(workers, matrix.height())
+  plan = Plan {
     matrix,
     inputs: List.filled_by(rounds, round => inputs[round % inputs.size]),
     workers,
-    blocks: options.block_count(workers, matrix.height()),
+    blocks: block_counts[0],
     conditions: options.conditions(workers, rounds, speeds),
-    keeps_products: not options.summary,
+    keeps_products: not options.summary and not options.sweep,
   }
+
+  (plan, block_counts)
 }
 
 fn run(options: Options) {
-  plan = read_plan(options)
+  if options.sweep and options.speeds is none { refuse("--sweep needs --speeds") }
+  if options.sweep and options.timeline { refuse("--sweep can't be used with --timeline") }
+  (plan, block_counts) = read_plan(options)
+  if options.sweep { run_sweep(plan, block_counts) } else { run_comparison(plan, options) }
+}
+
+fn run_sweep(plan: Plan, block_counts: [Size]) {
+  trials = sweep.run(plan, block_counts)
+  io.with_stdout(add => add(report.sweep_table(plan, trials)))
+  if sweep.best(trials, :combined) is none { fail GaveUp.at_every_block_count }
+}
+
+fn run_comparison(plan: Plan, options: Options) {
   both = comparison.compare(plan)
   io.with_stdout(add => {
     if options.timeline { add(report.timeline(both.combined)) }
@@ -140,14 +183,18 @@ fn run(options: Options) {
   })
 
   finished = both.combined.products.size
-  if finished < plan.inputs.size { fail GaveUp { round: finished + 1 } }
+  if finished < plan.inputs.size { fail GaveUp.in_round(finished + 1) }
 }
 
 fn main() -> u8 {
   options = cli.read<Options>("outrun") catch e { return cli.report(e) }
   run(options) catch e {
     return match e {
-      GaveUp(gave_up) => io.report(1, "outrun: gave up in round {gave_up.round}: no worker replies")
+      GaveUp(:in_round(round)) =>
+        io.report(1, "outrun: gave up in round {round}: no worker replies")
+      GaveUp(:at_every_block_count) =>
+        io.report(1, "outrun: every combined run gave up: no worker replies")
+      cli.Error(bad) => cli.report(bad)
       BadInput(bad) => io.report(2, "outrun: {system.unquoted_line(bad.message)}")
       io.Error(lost) => io.report(3, "outrun: the output is incomplete: {lost}")
     }

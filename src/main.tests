@@ -328,6 +328,67 @@ test "options that don't fit the speeds are refused" with scenarios {
   })
 }
 
+const example_speeds: [u8] = embed "../examples/speeds.txt"
+const expected_sweep: [u8] = embed "../test/expected/sweep.txt"
+const sweep_tied: [u8] = embed "../test/expected/sweep_tied.txt"
+const sweep_giving_up: [u8] = embed "../test/expected/sweep_giving_up.txt"
+
+test "a sweep tries every block count, and --summary changes nothing" with scenarios {
+  with_speeds(example_speeds.utf8_lossy(), () => {
+    for summary in ["", " --summary"] {
+      expect run_command("twelve vector --speeds speeds.txt --sweep {perfect_network}{summary}")
+        == CommandResult { stdout: expected_sweep.utf8_lossy() }
+    }
+  })
+}
+
+test "a sweep tries the given counts once each, in rising order" with scenarios {
+  with_speeds("6000 6000 8000 12000 40000\n", () => {
+    options = "--sweep --summary --blocks 4 --blocks 2 --blocks 5 --blocks 2"
+    expect run_command("twelve vector --speeds speeds.txt {options} {perfect_network}")
+      == CommandResult { stdout: sweep_tied.utf8_lossy() }
+  })
+}
+
+test "a sweep goes on past runs that give up, and fails if they all do" with scenarios {
+  with_speeds("3000 4000 5000\n", () => {
+    write_file("two", "1 2\n3 -4\n")
+    options = "--sweep --rounds 2 --leave 1=1 --leave 2=2 --leave 3=2"
+    expect run_command("two vector --speeds speeds.txt {options} {perfect_network}")
+      == CommandResult {
+        exit_code: 1,
+        stdout: sweep_giving_up.utf8_lossy(),
+        stderr: "outrun: every combined run gave up: no worker replies\n",
+      }
+  })
+}
+
+test "options that don't fit a sweep are refused" with scenarios {
+  with_speeds("1 2 3 4\n", () => {
+    expect run_command("a x --sweep") == refusal("--sweep needs --speeds")
+    for (options, message) in [
+      ("--timeline", "--sweep can't be used with --timeline"),
+      ("--blocks 5 --blocks 2", "--blocks is more than --workers"),
+      ("--blocks 4 --blocks 2", "--blocks is more than the matrix's height, which is 3"),
+      ("--blocks 0 --blocks 2", "--blocks must be 1 to 4294967295 (see --help)"),
+      ("--blocks x --blocks 2", "--blocks has to be an integer (see --help)"),
+    ] {
+      expect run_command("a x --speeds speeds.txt --sweep {options}") == refusal(message)
+    }
+  })
+}
+
+test "without --sweep, only the last --blocks is looked at" with scenarios {
+  with_tool(() => {
+    for earlier in ["1", "3", "99", "0", "-1", "x"] {
+      expect run_command("a x --blocks {earlier} --blocks 2") == run_command("a x --blocks 2")
+    }
+
+    expect run_command("a x --blocks 2 --blocks 0")
+      == refusal("--blocks must be 1 to 4294967295 (see --help)")
+  })
+}
+
 test "a reader that goes away ends the tool with 141" with scenarios {
   with_tool(() => {
     process = start_command("a x")

@@ -3,7 +3,9 @@ import unicode
 import ./comparison { Comparison, Plan }
 import ./coordinator { Note }
 import ./matrix_text
+import ./scheme { Scheme }
 import ./simulation { Outcome }
+import ./sweep { FinishedRun, Trial }
 import ./wait_stats { total }
 
 pub fn products(outcome: Outcome) -> Text {
@@ -85,11 +87,54 @@ pub fn summary(plan: Plan, comparison: Comparison) -> Text {
     "{plan.workers.with_noun("worker", "workers")}, {plan.blocks.with_noun("block", "blocks")}\n\n"
   text.add(unicode.format_table(rows, [:left, :right, :right]))
   if total(combined, rounds) is some(ours) and total(duplicated, rounds) is some(theirs) {
-    ratio = theirs.float_seconds() / ours.float_seconds()
-    text.add("\nDuplication waited {ratio.to_fixed(2)} times as long.\n")
+    text.add("\nDuplication waited {ratio(theirs, ours)} times as long.\n")
   }
 
   text
+}
+
+pub fn sweep_table(plan: Plan, trials: [Trial]) -> Text {
+  var rows: List<List<Text>> = [["Blocks", "Scheme", "Total wait", "Median", "95th", "Worst"]]
+  for trial in trials {
+    for scheme in Scheme.all {
+      stats = trial.stats(scheme)
+      rows.push([
+        "{trial.blocks}",
+        label(scheme),
+        wait_text(stats?.total),
+        wait_text(stats?.median),
+        wait_text(stats?.ninety_fifth),
+        wait_text(stats?.worst),
+      ])
+    }
+  }
+
+  rounds = plan.inputs.size
+  var text =
+    "{plan.workers.with_noun("worker", "workers")}, {rounds.with_noun("round", "rounds")}\n\n"
+  text.add(unicode.format_table(rows, [:right, :left, :right, :right, :right, :right]))
+
+  combined = sweep.best(trials, :combined)
+  duplicated = sweep.best(trials, :duplicated)
+  text.add("\nBest combined: {best_text(combined)}\nBest duplicated: {best_text(duplicated)}\n")
+  if combined?.total is some(ours) and duplicated?.total is some(theirs) {
+    text.add("With each at its best, duplication waited {ratio(theirs, ours)} times as long.\n")
+  }
+
+  text
+}
+
+table label(scheme: Scheme) -> Str {
+  :combined   => "Combined"
+  :duplicated => "Duplicated"
+}
+
+fn best_text(best: FinishedRun?) -> Text {
+  if best is some(run) { run.blocks.with_noun("block", "blocks") } else { "none" }
+}
+
+fn ratio(theirs: Duration, ours: Duration) -> Text {
+  (theirs.float_seconds() / ours.float_seconds()).to_fixed(2)
 }
 
 fn count(outcome: Outcome, tally: Tally) -> Int {

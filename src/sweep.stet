@@ -31,7 +31,7 @@ pub fn run(plan: Plan, block_counts: [Size]) -> List<Trial> {
   }
 
   block_counts.map(blocks => {
-    both = comparison.compare(Plan { ..plan, blocks })
+    both = comparison.compare(Plan { ..copy plan, blocks })
     Trial {
       blocks,
       combined: WaitStats.of(both.combined.waits(), plan.inputs.size),
