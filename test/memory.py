@@ -1,5 +1,5 @@
 #!/usr/bin/env python3
-"""Checks that a run spends no memory on keeping products that it doesn't print."""
+"""Checks that a run or a sweep spends no memory on keeping products that it doesn't print."""
 import os
 import random
 import subprocess
@@ -49,3 +49,21 @@ check_growth("--loss 60 --repeat 60 --late 60")
 check_growth("--slow 50 --slowdown 1000")
 check_growth("--workers 4 --leave 1=2 --leave 2=3 --leave 3=4")
 check_growth("--workers 2 --leave 1={last} --leave 2={last}", exit_code=1)
+
+
+def check_sweep(arguments, workers):
+    write_matrix("speeds", 5, workers)
+    arguments += " --speeds speeds"
+    largest = max(peak_bytes(f"{arguments} --summary --blocks {n + 1}") for n in range(workers))
+    sweep = peak_bytes(f"{arguments} --sweep")
+    assert sweep < 1.5 * largest, f"{arguments}: {sweep // MB} MB against {largest // MB} MB"
+
+
+# These would show a sweep that held on to its runs' products, their pieces and their logs, in turn.
+check_sweep("column row --rounds 60", workers=4)
+write_matrix("large", 3 * SIDE, 3 * SIDE)
+write_matrix("vector", 3 * SIDE, 1)
+check_sweep("large vector --rounds 1", workers=12)
+write_matrix("one", 1, 1)
+write_matrix("short", 8, 1)
+check_sweep("short one --rounds 20000", workers=8)
