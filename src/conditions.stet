@@ -1,5 +1,5 @@
 // Everything that goes wrong in a run. How slow a worker is and when it leaves depend only on the
-// seed, the worker and the round, so two schemes meet the same ones.
+// seed, any measured speeds, the worker and the round, so two schemes meet the same ones.
 import random
 import ./network { Faults, Network, Percent, happens, up_to }
 import ./speeds { Speeds }
@@ -31,7 +31,8 @@ pub fn Conditions.network(self) -> Network { Network(@faults, random.new(@seed))
 pub fn Conditions.work_time(self, worker: Size, round: Size, size: WorkSize) -> Duration {
   // A measured speed has no spread, and only a slow worker departs from it.
   claim if @speeds is some(speeds) {
-    spec measured = 1us * speeds.figure(worker, round) * size.rows * size.columns
+    spec figure = speeds.lines[round % speeds.lines.size][worker]
+    spec measured = 1us * figure * size.rows * size.columns
     (@slow < 100 and result == measured) or (@slow > 0 and result == measured * @slowdown)
   }
 
@@ -45,6 +46,22 @@ pub fn Conditions.work_time(self, worker: Size, round: Size, size: WorkSize) -> 
   }
 
   if happens(edit rng, @slow) { usual * @slowdown } else { usual }
+}
+
+// Who is slow in a round depends neither on the pieces' size nor on there being measured speeds.
+pub proof fn same_workers_are_slow(
+  conditions: Conditions,
+  worker: Size,
+  round: Size,
+  size: WorkSize,
+) {
+  require if conditions.speeds is some(speeds) { worker < speeds.workers }
+
+  spec usual = Conditions { ..conditions, slow: 0 }.work_time(worker, round, size)
+  spec unmeasured = Conditions { ..conditions, speeds: none }
+  spec is_slow = unmeasured.work_time(worker, round, WorkSize { rows: 1, columns: 1 }) > 120ms
+  claim conditions.work_time(worker, round, size)
+    == if is_slow { usual * conditions.slowdown } else { usual }
 }
 
 pub fn Conditions.has_left(self, worker: Size, round: Size) -> Bool {

@@ -66,6 +66,13 @@ pub fn run(job: Frozen<Job>, conditions: Conditions, keeps_products: Bool = true
   claim before Conditions.work_time(used, _, _, _) { used == conditions }
   claim before Conditions.has_left(used, _, _) { used == conditions }
 
+  // Every piece is timed as a whole block, by the columns of its own round's input.
+  claim before Conditions.work_time(_, _, round, size) {
+    round < job.inputs.size
+      and size.rows == job.block_height
+      and size.columns == job.inputs[round].width
+  }
+
   // It stops short for no reason but a long silence.
   claim if result.products.size < job.inputs.size { last Coordinator.has_given_up returned true }
 

@@ -18,6 +18,11 @@ pub BadFigure is Shown {
 
 pub fn Speeds.new(figures: Matrix) -> Speeds {
   require figures.height() > 0
+  claim if succeeds {
+    figures.has_shape(result.lines.size, result.workers) and every round, line in result.lines {
+      every worker, figure in line { figure == figures.at(round, worker) }
+    }
+  }
 
   var lines = List<List<Microseconds>>()
   for round, row in figures.rows {

@@ -35,6 +35,12 @@ fn percentile(rising: [Duration], percent: Size) -> Duration {
 }
 
 pub fn total(waits: [Duration], rounds: Size) -> Duration? {
+  // A Duration stops at 2^60 microseconds, which is some 36,000 years.
+  spec exact = waits.sum(wait => wait.micros())
+  claim if result is some(sum) and exact <= 1 << 60 and waits.all(wait => wait >= 0s) {
+    sum.micros() == exact
+  }
+
   if waits.size < rounds { return none }
   var sum = 0s
   for wait in waits { sum += wait }
