@@ -105,9 +105,14 @@ fn Options.round_count(self, speeds: Frozen<Speeds>?) -> Size {
   rounds
 }
 
-// In rising order. Without --sweep there's just one.
-fn Options.block_counts(self, workers: Size, height: Size) -> List<Size> {
-  if @blocks.is_empty() {
+fn Options.given_blocks(self) -> List<Size> {
+  texts = if @sweep { @blocks[..] } else { @blocks.last_items(1) }
+  texts.map(text => Size(cli.parse<BlocksOption>("outrun", ["--blocks={text}"]).blocks))
+}
+
+// Each once, in rising order. Without --sweep there's just one.
+fn Options.block_counts(self, given: [Size], workers: Size, height: Size) -> List<Size> {
+  most = given.max() else {
     if @sweep {
       return List.filled_by(min(workers, height), at => Size(at + 1))
     }
@@ -115,18 +120,12 @@ fn Options.block_counts(self, workers: Size, height: Size) -> List<Size> {
     return [min(workers.ceil_div(2), height)]
   }
 
-  var counts = List<Size>()
-  for text in if @sweep { @blocks[..] } else { @blocks.last_items(1) } {
-    blocks = cli.parse<BlocksOption>("outrun", ["--blocks={text}"]).blocks
-    if blocks > workers { refuse("--blocks is more than --workers") }
-    if blocks > height {
-      refuse("--blocks is more than the matrix's height, which is {height}")
-    }
-
-    counts.push_unique(blocks)
+  if most > workers { refuse("--blocks is more than --workers") }
+  if most > height {
+    refuse("--blocks is more than the matrix's height, which is {height}")
   }
 
-  counts.sorted()
+  Set.of(given).keys().sorted()
 }
 
 fn Options.conditions(self, workers: Size, rounds: Size, speeds: Frozen<Speeds>?) -> Conditions {
@@ -143,12 +142,13 @@ fn Options.conditions(self, workers: Size, rounds: Size, speeds: Frozen<Speeds>?
 
 // Returns the plan for the first block count, and all the counts.
 fn read_plan(options: Options) -> (Plan, List<Size>) {
+  given_blocks = options.given_blocks()
   speeds = options.speeds.map(file => Frozen.of(read_speeds(file)))
   workers = options.worker_count(speeds)
   rounds = options.round_count(speeds)
   matrix = Frozen.of(read_matrix(options.matrix))
   inputs = options.inputs.map(file => Frozen.of(read_input(file, matrix.width)))
-  block_counts = options.block_counts(workers, matrix.height())
+  block_counts = options.block_counts(given_blocks, workers, matrix.height())
   plan = Plan {
     matrix,
     inputs: List.filled_by(rounds, round => inputs[round % inputs.size]),

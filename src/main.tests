@@ -438,6 +438,7 @@ test "without --sweep, only the last --blocks is looked at" with scenarios {
       expect run_command("a x --blocks {earlier} --blocks 2") == run_command("a x --blocks 2")
     }
 
+    expect run_command("a missing --blocks 0") == run_command("a x --blocks 0")
     expect run_command("a x --blocks 2 --blocks 0")
       == refusal("--blocks must be 1 to 4294967295 (see --help)")
   })
