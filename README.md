@@ -45,15 +45,69 @@ polls in a row with no reply from anyone, since it can't tell that from everyone
 and its reply both have to survive the network. With one worker and one round, all of seeds 1 to 50
 finish at `--loss 90`, but 11 give up at `--loss 97`.
 
-**The waits are simulated.** A piece takes about 100 ms whatever its size, a message's size doesn't
-slow it, and the coordinator's own work is free, which flatters combined pieces. In real time, on
-four cores, two 1000 × 1000 matrices take about 2 seconds and 170 MB. Solving grows quickly with the
-number of extra pieces: that matrix times a vector takes half a second on 200 workers, and about a
-minute on 1,000. Two such matrices take about a minute on 400.
+**The waits are simulated.** Without `--speeds`, a piece takes about 100 ms whatever its size. A
+message's size doesn't slow it, and the coordinator's own work is free, which flatters combined
+pieces. In real time, on four cores, two 1000 × 1000 matrices take about 2 seconds and 170 MB.
+Solving grows quickly with the number of extra pieces: that matrix times a vector takes half a
+second on 200 workers, and about a minute on 1,000. Two such matrices take about a minute on 400.
 
 **Use `--summary` for many rounds.** It recovers each product, but keeps only the record of what
 happened: 2,000 rounds at 200 × 200 take 14 MB and about 45 s. Without it, every product stays in
 memory until it's printed at the end, which at 1000 × 1000 is about 30 MB a round.
+
+## Choosing the number of blocks
+`--speeds FILE` makes a piece's time depend on its size and its machine. The file is written like a
+matrix, with a column for each worker and a line for each round. Each figure is the microseconds taken
+to multiply one row by one column, from 1 to 1,000,000. A piece takes that, times its rows, times the
+input's columns. The file sets the number of workers and the default number of rounds, and `--slow`
+then defaults to 0.
+
+Add `--sweep` to try every block count, up to the number of workers or the matrix's height:
+
+    $ tmp/main examples/matrix.txt examples/first.txt --speeds examples/speeds.txt --sweep
+    6 workers, 22 rounds
+
+    Blocks  Scheme      Total wait    Median      95th     Worst
+         1  Combined     2540.8 ms  109.8 ms  134.7 ms  146.7 ms
+         1  Duplicated   2540.8 ms  109.8 ms  134.7 ms  146.7 ms
+         2  Combined     1519.5 ms   67.9 ms   77.7 ms   78.3 ms
+         2  Duplicated   1625.9 ms   69.5 ms  108.5 ms  118.4 ms
+         3  Combined     1165.1 ms   52.8 ms   60.9 ms   62.4 ms
+         3  Duplicated   1920.2 ms   54.8 ms  153.0 ms  227.8 ms
+         4  Combined     1510.9 ms   58.5 ms  117.0 ms  141.5 ms
+         4  Duplicated   2745.7 ms   64.1 ms  301.4 ms  324.9 ms
+         5  Combined     2590.4 ms  117.6 ms  180.3 ms  226.3 ms
+         5  Duplicated   3369.6 ms  122.2 ms  290.5 ms  322.5 ms
+         6  Combined     3690.2 ms  128.5 ms  445.8 ms  574.4 ms
+         6  Duplicated   3690.2 ms  128.5 ms  445.8 ms  574.4 ms
+
+    Best combined: 3 blocks
+    Best duplicated: 2 blocks
+    With each at its best, duplication waited 1.40 times as long.
+
+A scheme's best has the least total wait, and a tie goes to more blocks. A run that gives up can't be
+best, and the exit code is 1 only if no combined run finishes. To try just some counts, repeat
+`--blocks`, as in `--sweep --blocks 2 --blocks 4`.
+
+**A sweep takes as long as all its runs,** since each recovers every product, and it prints nothing
+until the end. These are for one round, on four cores, and more rounds take longer:
+
+| Matrix × input | Workers | Real time | Memory |
+|-|-:|-:|-:|
+| 1000 × 1000, by another | 12 | 11 s | 320 MB |
+| 1000 × 1000, by a vector | 12 | 0.5 s | 220 MB |
+| 1000 × 1000, by a vector | 100 | 14 s | 1.7 GB |
+| 1000 × 1, by one number | 200 | 14 s | 17 MB |
+| 1000 × 1, by one number | 300 | 70 s | 17 MB |
+
+So with hundreds of workers, name a few counts. The memory is about what the largest run takes with
+`--summary`. For a large matrix that's the run with one block, where every worker has all of it.
+
+**Long pieces cost real time too,** because every poll is simulated. With 12 workers and the default
+network, a simulated hour takes about 0.4 s, so a round of 46 hours takes 19 s. That grows with the
+workers, and shrinks with a longer `--delay`, which spaces out the polls. Under heavy loss, a long
+round also has more chances to give up, and logs more suspected departures: 80 MB more for that
+round at `--loss 50`.
 
 ## What's proved, and what's only tested
 The proofs are about runs that return, and hold for any weights and any order of messages. They
@@ -62,12 +116,15 @@ assume the claims of the standard library and its big integers.
 | Rule | Proved | Only tested |
 |-|-|-|
 | The product is exact | Every product that a run recovers, through the workers, the network and the coordinator, is the ordinary product of the matrix and that round's input, whether or not it's kept for printing | Reading the files, and printing |
-| It finishes as soon as it can | A reply ends a round exactly when it's a piece's first answer in that round, and the answers then leave one possibility. The end is logged at the time given with that reply, and a wait is the gap between two ends | That the simulation hands over each reply at the time that it's due. Adding up the waits, and printing them |
+| It finishes as soon as it can | A reply ends a round exactly when it's a piece's first answer in that round, and the answers then leave one possibility. The end is logged at the time given with that reply, a wait is the gap between two ends, and a total is the sum of the waits, if none is negative and it's under 36,000 years | That the simulation hands over each reply at the time that it's due. Printing the waits |
 | Nothing counts twice | An answer is new only if it rules out something that was still possible. A repeated or redundant one, or one from another round, brings the end no closer. The coordinator logs each answer once, with its true verdict, and a finished run has logged one new answer for each block in each round | Making the table and the timeline from the log |
 | Departures are made up for | A worker is taken to have left at the first poll that finds it silent for over 10 poll intervals, and any reply brings it back. At each poll, every unsettled piece or a copy of it is asked of a worker that's believed to be there, if there is one. A worker has or is sent the rows of each piece that it's asked for, and queues or answers it unless it's in a later round or has been told that it's settled. No round begins with one piece at two workers that are believed to be there | Which worker stands in, and which keeps the piece. That polls come on time, and that a run finishes while one worker remains and its replies get through |
 | Needless work is skipped | A poll asks nobody for a settled piece, asks a worker only for its first copy of a piece, and tells it just which of its pieces are settled. Within a round, a worker takes on only what it's asked for, never begins a piece that it has been told is settled or has multiplied, and drops only one that it has been told is settled and hasn't begun | That over a whole run, these keep a worker from beginning a copy of a piece that it has multiplied |
 | It doesn't give up early | A run only stops short if the coordinator finds every worker silent for over 1,000 poll intervals | That it's given the right time. How much loss a run survives |
-| The comparison is fair | Both schemes run with the same numbers of workers and blocks, and take speeds and departures from the same conditions | That each worker then gets its own speed and departure. On a perfect network, both schemes' waits are exactly a plain model's, with departures, at each size up to 12 workers |
+| The comparison is fair | Both schemes run with the same numbers of workers and blocks, and take speeds and departures from the same conditions, as does every block count of a sweep. Who is slow in a round depends neither on the pieces' size nor on `--speeds` | That each worker then gets its own speed and departure. On a perfect network, both schemes' waits are exactly a plain model's, with departures, at each size up to 12 workers |
+| Measured speeds are followed | A piece's time is its round's figure for a worker, times the height divided by the blocks and rounded up, times the columns of that round's input. It's `--slowdown` times that if the worker is slow | That it's the figure of the worker that does the work, even a stand-in. Reading the file, refusing a bad one, and the defaults that it sets |
+| A sweep's rows are single runs | Each block count's figures come from the same comparison that a single run makes, with only the count changed. The median and the 95th are at their places among the sorted waits, and the worst is the greatest | That the options mean the same with `--sweep` as without, so that printed rows match single runs on faulty networks. Which counts are tried. How much memory a sweep takes |
+| The best is the best | A scheme has a best just when one of its runs finished. It's one of those, none has a smaller total, and none with the same total has more blocks | Printing it, the ratio and the exit code |
 | A summary stays small | A run returns no product if it's asked to keep none, and otherwise all that it recovered | That `--summary` asks for that, and changes nothing else that's printed. How much memory it takes |
 
 Two things are checked at run time, and would stop the program: that no division rounds, and that a
@@ -78,6 +135,8 @@ redundant answer agrees with the others.
   their own. The coordinator keeps a `Round` of answers and a `Roster` of workers.
 - src/scheme.stet and src/job.stet make the pieces, and src/decoder.stet solves for the blocks.
 - src/simulation.stet runs the nodes, under the faults in src/network.stet and src/conditions.stet.
+- src/speeds.stet holds the measured speeds. src/comparison.stet runs both schemes, and
+  src/sweep.stet does that at each block count.
 - src/timing_model.tests is the plain model of the waits, so a change to the rules for polls,
   stand-ins or skipping has to be made there too.
 - slow/long_summary.py checks the memory of 2,000 rounds. `stet test --scripts` doesn't run it.

@@ -342,6 +342,22 @@ test "a sweep tries every block count, and --summary changes nothing" with scena
   })
 }
 
+const readme: [u8] = embed "../README.md"
+const example_matrix: [u8] = embed "../examples/matrix.txt"
+const example_input: [u8] = embed "../examples/first.txt"
+
+test "the sweep in README.md runs as shown" with scenarios {
+  with_speeds(example_speeds.utf8_lossy(), () => {
+    write_file("matrix.txt", example_matrix)
+    write_file("first.txt", example_input)
+    result = run_command("matrix.txt first.txt --speeds speeds.txt --sweep")
+    expect result.exit_code == 0
+    expect readme.utf8_lossy()
+      .replace("\n    ", "\n")
+      .contains("speeds.txt --sweep\n{result.stdout}")
+  })
+}
+
 test "a sweep tries the given counts once each, in rising order" with scenarios {
   with_speeds("6000 6000 8000 12000 40000\n", () => {
     options = "--sweep --summary --blocks 4 --blocks 2 --blocks 5 --blocks 2"
