@@ -1,7 +1,12 @@
 # Notes
 
 ## Open questions about the spec
-None.
+- What should happen when only exempt workers are believed to be there? The ticket for `--exempt`
+  passes them over with no exception, but rules 5 and 8 need someone to take the piece. Those rules
+  win, so an exempt worker then stands in.
+- Should that piece move on if a worker that isn't exempt later turns out to be there? The ticket only
+  speaks of when a stand-in is chosen. So, as with any stand-in, it moves only if the worker that's
+  back had it earlier. Under heavy loss, an exempt worker can thus keep it for the rest of the run.
 
 ## Rules that must always hold
 1. The product that I get is exactly the ordinary product, however large its numbers are.
@@ -12,7 +17,7 @@ None.
    as one worker remains, unless 1,000 polls in a row bring no reply from anyone. Heavy loss can do
    that even if nobody has left.
 6. The comparison is fair: both schemes, at every block count, meet the same measured speeds, slow
-   workers and departures.
+   workers and departures, and have the same exempt workers.
 7. Within a round, no worker begins a piece that it has been told is settled, or a copy of one that
    it has multiplied.
 8. Skipping never costs me a product: at each poll, while any worker is believed to be there, every
@@ -20,6 +25,8 @@ None.
 9. Each row of a sweep has just the waits that I get by running that block count alone, with the same
    other options, on any network.
 10. What a sweep calls best finished, and no finished run of its scheme has a smaller total.
+11. An exempt worker is never chosen as a stand-in while one that isn't exempt is believed to be there.
+12. In a run where nobody is taken to have left, `--exempt` changes nothing that's printed.
 
 ## Other rules
 - Replies determine the answer when their weights and values alone leave only one possibility. The
@@ -53,6 +60,13 @@ None.
   different messages.
 - A matrix file's lines end with LF, CR LF or CR, and only spaces and tabs separate numbers. Blank
   lines are skipped. A file with no numbers is refused.
+
+### With `--exempt`
+- A stand-in is chosen in the usual way among the workers that aren't exempt, even if they all have
+  more pieces or a copy. If none of them is believed to be there, it's chosen in the usual way among
+  the exempt ones. In every other way, an exempt worker is an ordinary one.
+- The order of the uses doesn't matter, nor does naming a worker twice. Exempting every worker is
+  allowed, and is the same as exempting none. One value that isn't a worker refuses the whole command.
 
 ### With `--speeds`
 - The file is written like a matrix, with a column for each worker and a line for each round. A figure
