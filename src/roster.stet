@@ -9,6 +9,7 @@ pub data Member {
   stored: List<Size> = [],  // The pieces whose rows it last said that it has.
   last_heard: Duration = 0s,
   is_present: Bool = true,
+  is_exempt: Bool,  // It only stands in if nobody else can.
 }
 
 pub type Roster {
@@ -31,14 +32,17 @@ pub type Roster {
 
 pub data Placement { piece: Size, worker: Size }
 
-pub fn Roster.new(originals: [Size]) -> Roster {
+pub fn Roster.new(originals: [Size], exempt: Set<Size> = Set()) -> Roster {
   claim result.members.size == originals.size
   claim every member in result.members {
     member.is_present and member.last_heard == 0s and member.stored.is_empty()
   }
 
   Roster {
-    members: List.filled_by(originals.size, owner => Member { pieces: [owner] }),
+    members: List.filled_by(originals.size, owner => Member {
+      pieces: [owner],
+      is_exempt: exempt.has(owner),
+    }),
     holders: List.filled_by(originals.size, piece => [piece]),
     originals,
   }
@@ -142,15 +146,15 @@ pub fn Roster.place_replacements(edit self) -> List<Placement> {
   claim @workload() == (old self).workload() + result.size
   claim every placement in result { not (old self).covers(placement.piece) }
 
-  present = @present_workers()
-  if present.is_empty() { return [] }
+  candidates = @stand_in_candidates()
+  if candidates.is_empty() { return [] }
 
   var placements = List<Placement>()
   for piece in 0..@members.size {
     invariant every done in 0..piece { @covers(done) }
 
     if @holders[piece].any(holder => @members[holder].is_present) { continue }
-    worker = @best_stand_in(piece, present)
+    worker = @best_stand_in(piece, candidates)
     @members[worker].pieces.push(piece)
     @holders[piece].push(worker)
     placements.push(Placement { piece, worker })
@@ -159,16 +163,20 @@ pub fn Roster.place_replacements(edit self) -> List<Placement> {
   placements
 }
 
-fn Roster.present_workers(self) -> List<Size> {
+// The workers that are present and aren't exempt. If there are none, the exempt ones have to do,
+// since the round might otherwise never end.
+fn Roster.stand_in_candidates(self) -> List<Size> {
   claim result.is_empty() == (not @is_anyone_present())
   claim every worker in result { worker < @members.size and @members[worker].is_present }
 
-  var present = List<Size>()
+  spares_exempt = @members.any(member => member.is_present and not member.is_exempt)
+  var candidates = List<Size>()
   for worker, member in @members {
-    if member.is_present { present.push(worker) }
+    if member.is_exempt and spares_exempt { continue }
+    if member.is_present { candidates.push(worker) }
   }
 
-  present
+  candidates
 }
 
 // The least busy of these workers. One that has a copy of this piece comes last, since a second

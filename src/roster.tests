@@ -40,14 +40,53 @@ test "nothing is placed when everyone has left" {
   expect roster.place_replacements() == []
 }
 
+test "an exempt worker is passed over, even for one with more pieces and a copy" {
+  var roster = Roster([0, 1, 0, 1], Set.of([0]))
+  _ = roster.hear_only([0, 1, 2], 1s)
+  expect roster.place_replacements() == [Placement { piece: 3, worker: 2 }]
+
+  _ = roster.hear_only([0, 1], 2s)
+  expect roster.place_replacements()
+    == [Placement { piece: 2, worker: 1 }, Placement { piece: 3, worker: 1 }]
+}
+
+test "an exempt worker gets a stand-in, and its piece back" {
+  var roster = Roster([0, 1, 2], Set.of([0, 1]))
+  expect roster.hear_only([1, 2], 1s) == [0]
+  expect roster.place_replacements() == [Placement { piece: 0, worker: 2 }]
+  expect roster.hear_from(0, 1s)
+  roster.release_stand_ins()
+  expect roster.pieces() == "[[0], [1], [2]]"
+}
+
+test "exempt workers are chosen only while nobody else is there" {
+  var roster = Roster([0, 1, 2, 3], Set.of([0, 1]))
+  _ = roster.hear_only([0, 1], 1s)
+  expect roster.place_replacements()
+    == [Placement { piece: 2, worker: 0 }, Placement { piece: 3, worker: 1 }]
+
+  // Worker 2 gets back its own piece, but not one that it never had.
+  _ = roster.hear_only([0, 1, 2], 2s)
+  roster.release_stand_ins()
+  expect roster.place_replacements() == []
+  expect roster.pieces() == "[[0], [1, 3], [2], [3]]"
+
+  _ = roster.hear_only([0, 2], 3s)
+  expect roster.place_replacements()
+    == [Placement { piece: 1, worker: 2 }, Placement { piece: 3, worker: 2 }]
+}
+
 type Id = Int where 0 <= it < 5
 
 // Each poll hears from the workers that are listed for it, and a round ends after its polls.
 test "a round begins with each piece at the earliest of its holders that's present" (
   has_copies: Bool,
+  exempt: List<Id>,
   rounds: List<List<List<Id>>>,
 ) {
-  var roster = Roster(if has_copies { [0, 1, 0, 1, 0] } else { [0, 1, 2, 3, 4] }), now = 0s
+  originals: List<Size> = if has_copies { [0, 1, 0, 1, 0] } else { [0, 1, 2, 3, 4] }
+  var roster = Roster(originals, Set.of(exempt.first_items(each(0, 3)).map(id => Size(id))))
+  var now = 0s
   var holders: List<List<Int>> = [[0], [1], [2], [3], [4]]
   for polls in rounds {
     for heard in polls {
