@@ -55,6 +55,28 @@ test "whichever of 7 workers stay, neither scheme is charged for needless work" 
   }
 }
 
+test "whichever of 4 workers are exempt, and whenever each leaves, the waits are the model's" {
+  for blocks in 1..=4 {
+    for exempt in 0..1 << 4 {
+      // Each digit in base 3 says that a worker leaves in the first round, the third or never.
+      for fates in 0..81 {
+        departures = List.filled_by(4, worker => {
+          Departure { worker, round: fates / 3.pow(worker) % 3 * 2 }
+        })
+
+        expect_modeled_waits(4, blocks, Conditions {
+          seed: fates,
+          faults: no_faults,
+          slow: 30,
+          slowdown: 10,
+          departures,
+          exempt: samples.workers_in(exempt, 4),
+        })
+      }
+    }
+  }
+}
+
 type Dozen = Int where 1 <= it <= 12
 
 test "whoever leaves, both schemes' waits are what one set of speeds and departures gives" (
@@ -81,6 +103,7 @@ test "with measured speeds, the waits are the model's for long pieces, short one
   seed: Int,
   slow: Percent,
   leaving: List<(u8, u8)>,
+  exempt_bits: u16,
 ) {
   workers = max(sizes.0, sizes.1)
   departures = leaving.map(((worker, round)) => Departure {
@@ -91,6 +114,7 @@ test "with measured speeds, the waits are the model's for long pieces, short one
   // With the last of these, answers often come at the very time of a poll.
   unit = each(1, 997, 17_500)
   speeds = samples.speeds_of(lines, workers, multiples.map(multiple => multiple * unit))
-  conditions = Conditions { seed, faults: no_faults, slow, slowdown: 3, departures, speeds }
+  exempt = samples.workers_in(each(0, Int(exempt_bits)), workers)
+  conditions = Conditions { seed, faults: no_faults, slow, slowdown: 3, departures, speeds, exempt }
   expect_modeled_waits(workers, min(sizes.0, sizes.1), conditions)
 }

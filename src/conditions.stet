@@ -1,4 +1,4 @@
-// Everything that goes wrong in a run. How slow a worker is and when it leaves depend only on the
+// Everything that a run is up against. How slow a worker is and when it leaves depend only on the
 // seed, any measured speeds, the worker and the round, so two schemes meet the same ones.
 import random
 import ./network { Faults, Network, Percent, happens, up_to }
@@ -21,6 +21,7 @@ pub data Conditions {
   slowdown: Slowdown,
   departures: List<Departure>,
   speeds: Frozen<Speeds>? = none,
+  exempt: Set<Size> = Set(),  // The workers to pass over when a stand-in is chosen.
 }
 
 // A piece's rows, and the columns of the input that it's multiplied by.

@@ -57,6 +57,7 @@ pub fn Coordinator.new(
   take job: Frozen<Job>,
   poll_interval: Duration,
   keeps_products: Bool = true,
+  exempt: Set<Size> = Set(),
 ) -> Coordinator {
   require not job.inputs.is_empty(), poll_interval > 0s
   claim result.round.job == job and result.products.are_kept == keeps_products
@@ -65,7 +66,7 @@ pub fn Coordinator.new(
   }
 
   Coordinator {
-    roster: Roster(job.originals),
+    roster: Roster(job.originals, exempt),
     round: Round(job, 0),
     products: Products(keeps_products),
     poll_interval,

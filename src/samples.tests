@@ -27,6 +27,11 @@ pub fn speeds_of(lines: Size, workers: Size, figures: Cells) -> Frozen<Speeds> {
   Frozen.of(Speeds(filled(lines, workers, figures)) catch _ { panic("not speeds") })
 }
 
+// The workers whose bits are set.
+pub fn workers_in(bits: Int, workers: Size) -> Set<Size> {
+  Set.of(subset(List.filled_by(workers, worker => Size(worker)), bits))
+}
+
 // The textbook's three loops, which share no arithmetic with the program.
 pub fn plain_product(left: Matrix, right: Matrix) -> Text {
   var text = ""

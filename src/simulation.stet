@@ -93,7 +93,7 @@ fn Simulation.new(
 ) -> Simulation {
   Simulation {
     conditions,
-    coordinator: Coordinator(job, conditions.poll_interval(), keeps_products),
+    coordinator: Coordinator(job, conditions.poll_interval(), keeps_products, conditions.exempt),
     workers: List.filled(job.pieces.size, Worker()),
     network: conditions.network(),
   }

@@ -39,6 +39,7 @@ test "on a faulty network, any one worker that stays is enough" (
   extra: Few,
   leaving: List<(Few, Few)>,
   cells: Cells,
+  exempt_bits: u16,
 ) {
   left = samples.filled(height, 3, cells)
   inputs = List.filled_by(3, start => Frozen.of(samples.filled(3, 2, cells, start: start)))
@@ -51,8 +52,9 @@ test "on a faulty network, any one worker that stays is enough" (
     .map(((worker, round)) => Departure { worker, round: round % 3 })
   [loss, repeat, late, slow] = chances
   faults = Faults { delay: 5ms, loss, repeat, late }
+  exempt = samples.workers_in(each(0, Int(exempt_bits)), workers)
   expect has_every_product(
-    run(job, Conditions { seed, faults, slow, slowdown: 10, departures }),
+    run(job, Conditions { seed, faults, slow, slowdown: 10, departures, exempt }),
     job,
   )
 }
@@ -82,6 +84,40 @@ test "a long, rough run meets every verdict, and still gets every product" {
   }
 
   expect outcome.log.any(entry => entry.note is :returned(_))
+}
+
+// Counts the pieces that went to exempt workers. Each time, the rest of the twelve must seem gone.
+fn last_resorts(log: [Entry], exempt: Set<Size>) -> Int {
+  var available = 12 - exempt.size, count = 0
+  for entry in log {
+    match entry.note {
+      :departed(worker) if not exempt.has(worker) => available -= 1
+      :returned(worker) if not exempt.has(worker) => available += 1
+      :placed(_, worker) if exempt.has(worker) => {
+        expect available == 0
+        count += 1
+      }
+      else => {}
+    }
+  }
+
+  count
+}
+
+test "as workers seem to come and go, an exempt one stands in only when no other is there" {
+  job = sample_job(each(Scheme.all), 20)
+  faults = Faults { delay: 5ms, loss: 70, repeat: 30, late: 30 }
+  departures: List<Departure> = [Departure { worker: 2, round: 3 }]
+  exempt = samples.workers_in(each(0b1101_0111_1011, 0b0111_1110_1110), 12)
+  var to_exempt = 0, to_anyone = 0
+  for seed in 1..=10 {
+    outcome = run(job, Conditions { ..calm(seed), faults, slow: 20, departures, exempt })
+    expect has_every_product(outcome, job)
+    to_exempt += last_resorts(outcome.log, exempt)
+    to_anyone += outcome.log.count(entry => entry.note is :placed(_, _))
+  }
+
+  expect 0 < to_exempt < to_anyone  // Both cases came up.
 }
 
 // What should happen next, or none if that's a poll.

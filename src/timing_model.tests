@@ -121,7 +121,8 @@ fn Model.replace_silent(edit self, now: Duration) {
   for piece in @workers() {
     if present.any(worker => @pieces[worker].has(piece)) { continue }
     stand_in = present.min_by(worker => {
-      (@pieces[worker].any(other => @content(other) == @content(piece)), @pieces[worker].size)
+      has_copy = @pieces[worker].any(other => @content(other) == @content(piece))
+      (@conditions.exempt.has(worker), has_copy, @pieces[worker].size)
     }) else panic("someone remains")
 
     @pieces[stand_in].push(piece)
