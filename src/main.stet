@@ -36,6 +36,9 @@ data Options {
   // lines in --speeds, whichever is more)
   rounds: Count?,
   leave: List<(Count, Count)>,  // a worker leaves as a round begins
+  // don't give this worker the piece of one that has left, unless only exempt workers seem to
+  // remain
+  exempt: List<Count>,
   // the chance that a worker is slow for a round (20 by default, or 0 with --speeds)
   slow: Percent?,
   slowdown: Slowdown = 10,  // how many times as long a slow worker takes
@@ -54,6 +57,7 @@ Options is cli.Cli {
   speeds as "--speeds FILE",
   blocks as "--blocks N",
   leave as "--leave WORKER=ROUND",
+  exempt as "--exempt WORKER",
   slow as "--slow PERCENT",
   loss as "--loss PERCENT",
   repeat as "--repeat PERCENT",
@@ -135,9 +139,14 @@ fn Options.conditions(self, workers: Size, rounds: Size, speeds: Frozen<Speeds>?
     Departure { worker: worker - 1, round: round - 1 }
   })
 
+  exempt = Set.of(@exempt.map(worker => {
+    if worker > workers { refuse("--exempt: there's no worker {worker}") }
+    Size(worker - 1)
+  }))
+
   faults = Faults { delay: @delay, loss: @loss, repeat: @repeat, late: @late }
   slow: Percent = @slow else if speeds is none { usual_slow } else { 0 }
-  Conditions { seed: @seed, faults, slow, slowdown: @slowdown, departures, speeds }
+  Conditions { seed: @seed, faults, slow, slowdown: @slowdown, departures, speeds, exempt }
 }
 
 // Returns the plan for the first block count, and all the counts.

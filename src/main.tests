@@ -411,12 +411,13 @@ test "on any network, each row of a sweep has the waits of its block count alone
   figures: [Side; 8],
   chances: [Percent; 3],
   leaver: Side,
+  exempt: Side,
   seed: u16,
 ) with scenarios {
   [slow, repeat, late] = chances
   network = "--loss {each(0, 50, 97)} --repeat {repeat} --late {late} --seed {seed}"
-  command =
-    "a x y --speeds speeds.txt --rounds 3 --slow {slow} --leave {1 + leaver % 4}=2 {network}"
+  workers = "--leave {1 + leaver % 4}=2{if exempt <= 4 { " --exempt {exempt}" } else { "" }}"
+  command = "a x y --speeds speeds.txt --rounds 3 --slow {slow} {workers} {network}"
   speeds = samples.filled(2, 4, figures.map(figure => figure * 9001))
   with_speeds(matrix_text.format(speeds), () => {
     lines =
@@ -457,6 +458,124 @@ test "without --sweep, only the last --blocks is looked at" with scenarios {
     expect run_command("a missing --blocks 0") == run_command("a x --blocks 0")
     expect run_command("a x --blocks 2 --blocks 0")
       == refusal("--blocks must be 1 to 4294967295 (see --help)")
+  })
+}
+
+const exempt_slowest: [u8] = embed "../test/expected/exempt_slowest.txt"
+const exempt_twice: [u8] = embed "../test/expected/exempt_twice.txt"
+const exempt_despite_copy: [u8] = embed "../test/expected/exempt_despite_copy.txt"
+const exempt_leaver: [u8] = embed "../test/expected/exempt_leaver.txt"
+const exempt_sweep: [u8] = embed "../test/expected/exempt_sweep.txt"
+const exempt_unmeasured: [u8] = embed "../test/expected/exempt_unmeasured.txt"
+const exempt_unneeded: [u8] = embed "../test/expected/exempt_unneeded.txt"
+
+// Multiplies six rows by a vector, on a perfect network unless the options say otherwise.
+fn run_six_rows(options: Str) -> CommandResult {
+  write_file("left", "1 2\n3 -4\n5 6\n-7 8\n9 0\n2 -3\n")
+  write_file("right", "3\n-2\n")
+  run_command("left right {perfect_network} {options}")
+}
+
+test "a slow machine that's exempt isn't given a leaver's piece" with scenarios {
+  with_speeds("50000 10000 10000 10000\n", () => {
+    expect run_six_rows(
+      "--speeds speeds.txt --summary --blocks 3 --rounds 6 --leave 4=1 --exempt 1"
+    ) == CommandResult { stdout: exempt_slowest.utf8_lossy() }
+  })
+}
+
+test "neither the order of --exempt nor naming a worker twice matters" with scenarios {
+  with_speeds("90000 20000 25000 30000 22000\n", () => {
+    write_file("second", "1 0\n4 5\n")
+    options = "second --speeds speeds.txt --blocks 5 --rounds 3 --leave 4=1 --leave 5=2"
+    for exempt in ["--exempt 2 --exempt 1 --exempt 2", "--exempt 1 --exempt 2"] {
+      expect run_six_rows("{options} {exempt}")
+        == CommandResult { stdout: exempt_twice.utf8_lossy() }
+    }
+  })
+}
+
+test "a worker that has a copy stands in before one that's exempt" with scenarios {
+  with_speeds("100000 10000 20000\n", () => {
+    options = "--summary --blocks 2 --rounds 3 --repeat 100 --leave 3=1 --exempt 2"
+    expect run_six_rows("--speeds speeds.txt {options}")
+      == CommandResult { stdout: exempt_despite_copy.utf8_lossy() }
+  })
+}
+
+test "an exempt worker may leave, and so may its stand-in" with scenarios {
+  with_speeds("50000 10000 12000 14000\n", () => {
+    options = "--summary --blocks 4 --rounds 4 --leave 2=2 --leave 3=3 --exempt 1 --exempt 2"
+    expect run_six_rows("--speeds speeds.txt {options}")
+      == CommandResult { stdout: exempt_leaver.utf8_lossy() }
+  })
+}
+
+test "a worker is exempt under both schemes, at every block count of a sweep" with scenarios {
+  with_speeds("90000 20000 25000 30000 22000\n95000 24000 21000 26000 28000\n", () => {
+    expect run_six_rows(
+      "--speeds speeds.txt --sweep --rounds 20 --leave 4=2 --leave 5=2 --exempt 1"
+    ) == CommandResult { stdout: exempt_sweep.utf8_lossy() }
+  })
+}
+
+test "--exempt works without measured speeds" with scenarios {
+  with_tool(() => {
+    options = "--workers 6 --blocks 4 --rounds 4 --slow 20 --seed 3 --summary --exempt 1"
+    expect run_six_rows("{options} --leave 3=2 --leave 6=2 --leave 5=3")
+      == CommandResult { stdout: exempt_unmeasured.utf8_lossy() }
+    expect run_six_rows("{options} --exempt 4")
+      == CommandResult { stdout: exempt_unneeded.utf8_lossy() }
+  })
+}
+
+test "the timeline shows an exempt worker standing in once nobody else remains" with scenarios {
+  with_tool(() => {
+    options = "--workers 3 --blocks 3 --rounds 2 --leave 3=1 --leave 2=2 --exempt 1 --timeline"
+    result = run_six_rows(options)
+    expect result.exit_code == 0
+    expect result.stdout.contains("Product 2\n-1\n17\n3\n-37\n27\n12\n")
+    expect result.stdout.lines().filter_map(line => line.cut_text(" ms  piece ").1)
+      == ["3 goes to worker 2", "2 goes to worker 1", "3 goes to worker 1"]
+  })
+}
+
+test "exempting everyone is the same as exempting nobody" (seed: u16) with scenarios {
+  with_tool(() => {
+    command = "a x y --workers 3 --leave 1=2 --loss 70 --seed {seed} --timeline"
+    expect run_command("{command} --exempt 1 --exempt 2 --exempt 3") == run_command(command)
+  })
+}
+
+test "if nobody is taken to have left, --exempt changes nothing that's printed" (
+  exempt: [Side; 3],
+  chances: [Percent; 3],
+  seed: u16,
+) with scenarios {
+  [slow, repeat, late] = chances
+  network = "--loss {each(0, 20)} --repeat {repeat} --late {each(0, late)} --seed {seed}"
+  with_tool(() => {
+    command = "a x y --workers 7 --slow {slow} {network} --timeline"
+    without = run_command(command)
+    if table_row(without.stdout, "Departures suspected") == ["0", "0"] {
+      expect run_command(command + exempt.map(worker => " --exempt {worker}").join("")) == without
+    }
+  })
+}
+
+test "only a worker can be exempt" with scenarios {
+  with_speeds("50000 10000 10000 10000\n", () => {
+    expect run_command("a x --exempt 12").exit_code == 0
+    for (options, message) in [
+      ("--exempt 13", "--exempt: there's no worker 13"),
+      ("--speeds speeds.txt --exempt 5", "--exempt: there's no worker 5"),
+      ("--speeds speeds.txt --sweep --exempt 5", "--exempt: there's no worker 5"),
+      ("--exempt 0", "--exempt must be 1 to 4294967295 (see --help)"),
+      ("--exempt -1", "--exempt must be 1 to 4294967295 (see --help)"),
+      ("--exempt x", "--exempt has to be an integer (see --help)"),
+    ] {
+      expect run_command("a x {options} --exempt 1") == refusal(message)
+    }
   })
 }
 
