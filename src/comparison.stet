@@ -23,7 +23,8 @@ pub fn compare(plan: Plan) -> Comparison {
   claim result.combined.products.are_kept == plan.keeps_products
   claim not result.duplicated.products.are_kept
 
-  // Each scheme gets the plan's workers and blocks, and the same speeds, slowness and departures.
+  // Each scheme gets the plan's workers and blocks, and the same speeds, slowness, departures and
+  // exempt workers.
   claim before simulation.run(job, conditions) {
     job.pieces.size == plan.workers
       and job.block_count() == plan.blocks

@@ -61,6 +61,7 @@ pub fn Coordinator.new(
 ) -> Coordinator {
   require not job.inputs.is_empty(), poll_interval > 0s
   claim result.round.job == job and result.products.are_kept == keeps_products
+  claim result.roster.exempts_just(exempt)
   claim every member in result.roster.members {
     member.is_present and member.last_heard == 0s and member.stored.is_empty()
   }
@@ -97,6 +98,13 @@ pub fn Coordinator.poll(edit self, now: Duration) -> List<Request> {
       and @roster.members[worker].is_present
         == (before.is_present and before.last_heard >= now - @poll_interval * 10)
   }
+
+  // An exempt worker stays so, and is given no piece while one that isn't exempt is present.
+  claim every worker, before in old @roster.members {
+    @roster.members[worker].is_exempt == before.is_exempt
+  }
+
+  claim @roster.spares_exempt_since(old @roster)
 
   // While anyone is present, each piece is settled, or it or a copy is asked of someone present.
   claim every piece in 0..@round.job.pieces.size {
@@ -229,6 +237,11 @@ pub fn Coordinator.receive(edit self, now: Duration, worker: Size, reply: Reply)
 
   // Until then, each worker keeps its pieces, in the order that it got them.
   claim if @round.number == old @round.number { @roster.only_adds_to(old @roster) }
+
+  // Only a poll gives a worker a piece.
+  claim every other, member in @roster.members {
+    every piece in member.pieces { (old @roster.members)[other].pieces.has(piece) }
+  }
 
   // The log gains just what happened, at the time that the reply came.
   claim @log

@@ -38,6 +38,8 @@ pub fn Roster.new(originals: [Size], exempt: Set<Size> = Set()) -> Roster {
     member.is_present and member.last_heard == 0s and member.stored.is_empty()
   }
 
+  claim result.exempts_just(exempt)
+
   Roster {
     members: List.filled_by(originals.size, owner => Member {
       pieces: [owner],
@@ -54,6 +56,21 @@ pub spec fn Roster.covers(self, piece: Size) -> Bool {
 }
 
 pub spec fn Roster.is_anyone_present(self) -> Bool { @members.any(member => member.is_present) }
+
+pub spec fn Roster.exempts_just(self, exempt: Set<Size>) -> Bool {
+  every worker, member in @members { member.is_exempt == exempt.has(worker) }
+}
+
+// Whether the exempt workers have just the pieces that they had, or else nobody else is present.
+pub spec fn Roster.spares_exempt_since(self, before: Roster) -> Bool {
+  require @members.size == before.members.size
+
+  if any member in @members { member.is_present and not member.is_exempt } {
+    every worker, member in @members {
+      if member.is_exempt { member.pieces == before.members[worker].pieces }
+    }
+  }
+}
 
 // Whether no two workers that are present have the same piece to multiply.
 pub spec fn Roster.is_without_overlap(self) -> Bool {
@@ -142,6 +159,13 @@ pub fn Roster.place_replacements(edit self) -> List<Placement> {
     every piece in 0..@members.size { @covers(piece) }
   }
 
+  claim @spares_exempt_since(old self)
+
+  // If nobody is taken to have left, no piece moves, whoever is exempt.
+  claim if every member in old @members { member.is_present } {
+    result.is_empty() and @members == old @members
+  }
+
   // It returns just the placements that it made, and each was needed.
   claim @workload() == (old self).workload() + result.size
   claim every placement in result { not (old self).covers(placement.piece) }
@@ -168,10 +192,19 @@ pub fn Roster.place_replacements(edit self) -> List<Placement> {
 fn Roster.stand_in_candidates(self) -> List<Size> {
   claim result.is_empty() == (not @is_anyone_present())
   claim every worker in result { worker < @members.size and @members[worker].is_present }
+  claim if any member in @members { member.is_present and not member.is_exempt } {
+    every worker in result { not @members[worker].is_exempt }
+  }
 
   spares_exempt = @members.any(member => member.is_present and not member.is_exempt)
   var candidates = List<Size>()
   for worker, member in @members {
+    invariant if candidates.is_empty() {
+      every done in 0..worker {
+        if @members[done].is_present { @members[done].is_exempt and spares_exempt }
+      }
+    }
+
     if member.is_exempt and spares_exempt { continue }
     if member.is_present { candidates.push(worker) }
   }
@@ -197,6 +230,10 @@ pub fn Roster.release_stand_ins(edit self) {
   claim @is_reassignment_of(old self) and @is_without_overlap()
   claim every piece in 0..@members.size {
     if (old self).covers(piece) { @covers(piece) }
+  }
+
+  claim every worker, member in @members {
+    every piece in member.pieces { (old @members)[worker].pieces.has(piece) }
   }
 
   @holders = @holders.map(workers => up_to_first_present(workers, @members))

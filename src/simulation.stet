@@ -45,6 +45,7 @@ type Simulation {
 }
   claim every worker in @workers { worker.fits(@coordinator.round.job) }
   claim every item in @agenda.items() { item.event.fits(@coordinator.round.job) }
+  claim @coordinator.roster.exempts_just(@conditions.exempt)
   // Whatever is lost or overtaken, no order reaches a worker that can't get at its rows.
   claim @workers.size == @coordinator.roster.members.size
   claim every worker, member in @coordinator.roster.members {
@@ -65,6 +66,7 @@ pub fn run(job: Frozen<Job>, conditions: Conditions, keeps_products: Bool = true
 
   claim before Conditions.work_time(used, _, _, _) { used == conditions }
   claim before Conditions.has_left(used, _, _) { used == conditions }
+  claim before Coordinator.poll(polling, _) { polling.roster.exempts_just(conditions.exempt) }
 
   // Every piece is timed as a whole block, by the columns of its own round's input.
   claim before Conditions.work_time(_, _, round, size) {

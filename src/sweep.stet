@@ -25,7 +25,7 @@ pub fn run(plan: Plan, block_counts: [Size]) -> List<Trial> {
       and result[at].duplicated == WaitStats.of(alone.duplicated.waits(), plan.inputs.size)
   }
 
-  // Every count meets the same speeds, slow workers and departures.
+  // Every count meets the same speeds, slow workers, departures and exempt workers.
   claim before comparison.compare(used) {
     used.workers == plan.workers and used.conditions == plan.conditions
   }
