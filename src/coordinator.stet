@@ -141,7 +141,10 @@ pub fn Coordinator.poll(edit self, now: Duration) -> List<Request> {
     @log.push(Entry { time: now, note: :departed(worker) })
   }
 
-  for placement in @roster.place_replacements() {
+  for done, placement in @roster.place_replacements() {
+    // Without this, the claim on placements is only proved by a long search.
+    invariant placement_count(@log) == placement_count(old @log) + done
+
     @log.push(Entry { time: now, note: :placed(placement.piece, placement.worker) })
   }
 
