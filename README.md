@@ -109,6 +109,23 @@ workers, and shrinks with a longer `--delay`, which spaces out the polls. Under 
 round also has more chances to give up, and logs more suspected departures: 80 MB more for that
 round at `--loss 50`.
 
+## Exempting a machine from standing in
+When a worker leaves, its piece goes to a *stand-in*, which is chosen with no regard to speed. To have
+an old or shared machine passed over, name it with `--exempt WORKER`. Workers count from 1, and the
+option may be repeated. If five.txt has the speeds `90000 20000 25000 30000 22000`, this keeps worker
+4's piece off the slow worker 1, and the later rounds take about half as long:
+
+    tmp/main examples/matrix.txt examples/first.txt --speeds five.txt --blocks 5 --rounds 4 \
+      --leave 4=1 --exempt 1 --summary
+
+The piece goes to one of the others, even if they all have more pieces or a copy of it. In every other
+way an exempt worker is an ordinary one, with a piece of its own. The option also works without
+`--speeds`, and applies to both schemes and to every block count of a sweep.
+
+**An exempt worker does stand in if only exempt workers seem to remain,** since you might otherwise
+get no product. It then keeps the piece as any stand-in does, until a worker that had it earlier is
+back. Heavy loss can bring that about while the others are still there.
+
 ## What's proved, and what's only tested
 The proofs are about runs that return, and hold for any weights and any order of messages. They
 assume the claims of the standard library and its big integers.
@@ -118,7 +135,8 @@ assume the claims of the standard library and its big integers.
 | The product is exact | Every product that a run recovers, through the workers, the network and the coordinator, is the ordinary product of the matrix and that round's input, whether or not it's kept for printing | Reading the files, and printing |
 | It finishes as soon as it can | A reply ends a round exactly when it's a piece's first answer in that round, and the answers then leave one possibility. The end is logged at the time given with that reply, a wait is the gap between two ends, and a total is the sum of the waits, if none is negative and it's under 36,000 years | That the simulation hands over each reply at the time that it's due. Printing the waits |
 | Nothing counts twice | An answer is new only if it rules out something that was still possible. A repeated or redundant one, or one from another round, brings the end no closer. The coordinator logs each answer once, with its true verdict, and a finished run has logged one new answer for each block in each round | Making the table and the timeline from the log |
-| Departures are made up for | A worker is taken to have left at the first poll that finds it silent for over 10 poll intervals, and any reply brings it back. At each poll, every unsettled piece or a copy of it is asked of a worker that's believed to be there, if there is one. A worker has or is sent the rows of each piece that it's asked for, and queues or answers it unless it's in a later round or has been told that it's settled. No round begins with one piece at two workers that are believed to be there | Which worker stands in, and which keeps the piece. That polls come on time, and that a run finishes while one worker remains and its replies get through |
+| Departures are made up for | A worker is taken to have left at the first poll that finds it silent for over 10 poll intervals, and any reply brings it back. At each poll, every unsettled piece or a copy of it is asked of a worker that's believed to be there, if there is one. A worker has or is sent the rows of each piece that it's asked for, and queues or answers it unless it's in a later round or has been told that it's settled. No round begins with one piece at two workers that are believed to be there | Which of the eligible workers stands in, and which keeps the piece. That polls come on time, and that a run finishes while one worker remains and its replies get through |
+| Exempt workers are spared | A poll gives an exempt worker no piece while one that isn't exempt is believed to be there, and a reply gives nobody a piece. The same workers are exempt at every poll, under both schemes and at every block count. No stand-in is chosen while everyone is believed to be there, whoever is exempt | That the exempt workers are those that `--exempt` names, and refusing a bad one. That it changes nothing that's printed if nobody is taken to have left |
 | Needless work is skipped | A poll asks nobody for a settled piece, asks a worker only for its first copy of a piece, and tells it just which of its pieces are settled. Within a round, a worker takes on only what it's asked for, never begins a piece that it has been told is settled or has multiplied, and drops only one that it has been told is settled and hasn't begun | That over a whole run, these keep a worker from beginning a copy of a piece that it has multiplied |
 | It doesn't give up early | A run only stops short if the coordinator finds every worker silent for over 1,000 poll intervals | That it's given the right time. How much loss a run survives |
 | The comparison is fair | Both schemes run with the same numbers of workers and blocks, and take speeds and departures from the same conditions, as does every block count of a sweep. Who is slow in a round depends neither on the pieces' size nor on `--speeds` | That each worker then gets its own speed and departure. On a perfect network, both schemes' waits are exactly a plain model's, with departures, at each size up to 12 workers |
