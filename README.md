@@ -127,23 +127,34 @@ get no product. It then keeps the piece as any stand-in does, until a worker tha
 back. Heavy loss can bring that about while the others are still there.
 
 ## What's proved, and what's only tested
-The proofs are about runs that return, and hold for any weights and any order of messages. They
-assume the claims of the standard library and its big integers.
+The proofs hold for any weights and any order of messages, and assume that the standard library and
+its big integers are right. They don't show that a run ends, or that it can't crash. Below, a *poll* is
+the coordinator's regular request to each worker, and a worker is *present* unless it's taken to have
+left.
 
-| Rule | Proved | Only tested |
+These are only tested, and several rules depend on them:
+- **Reading and printing.** The files and options become the right matrices, speeds, departures and
+  exempt workers, and bad ones are refused. What's printed, and the exit code, match what happened.
+- **The simulated clock.** Polls, messages and finished work come when they're due. So no proof says
+  that a wait is the right length. On a perfect network, the waits are tested against a plain model,
+  with departures, at each size up to 12 workers.
+- **Which scheme is which.** Extra pieces are weighted sums under "Combined" and copies under
+  "Duplicated", and any 6 of the default 12 combined pieces are enough.
+
+| Rule | Proved | Also only tested |
 |-|-|-|
-| The product is exact | Every product that a run recovers, through the workers, the network and the coordinator, is the ordinary product of the matrix and that round's input, whether or not it's kept for printing | Reading the files, and printing |
-| It finishes as soon as it can | A reply ends a round exactly when it's a piece's first answer in that round, and the answers then leave one possibility. The end is logged at the time given with that reply, a wait is the gap between two ends, and a total is the sum of the waits, if none is negative and it's under 36,000 years | That the simulation hands over each reply at the time that it's due. Printing the waits |
-| Nothing counts twice | An answer is new only if it rules out something that was still possible. A repeated or redundant one, or one from another round, brings the end no closer. The coordinator logs each answer once, with its true verdict, and a finished run has logged one new answer for each block in each round | Making the table and the timeline from the log |
-| Departures are made up for | A worker is taken to have left at the first poll that finds it silent for over 10 poll intervals, and any reply brings it back. At each poll, every unsettled piece or a copy of it is asked of a worker that's believed to be there, if there is one. A worker has or is sent the rows of each piece that it's asked for, and queues or answers it unless it's in a later round or has been told that it's settled. No round begins with one piece at two workers that are believed to be there | Which of the eligible workers stands in, and which keeps the piece. That polls come on time, and that a run finishes while one worker remains and its replies get through |
-| Exempt workers are spared | A poll gives an exempt worker no piece while one that isn't exempt is believed to be there, and a reply gives nobody a piece. The same workers are exempt at every poll, under both schemes and at every block count. No stand-in is chosen while everyone is believed to be there, whoever is exempt | That the exempt workers are those that `--exempt` names, and refusing a bad one. That it changes nothing that's printed if nobody is taken to have left |
-| Needless work is skipped | A poll asks nobody for a settled piece, asks a worker only for its first copy of a piece, and tells it just which of its pieces are settled. Within a round, a worker takes on only what it's asked for, never begins a piece that it has been told is settled or has multiplied, and drops only one that it has been told is settled and hasn't begun | That over a whole run, these keep a worker from beginning a copy of a piece that it has multiplied |
-| It doesn't give up early | A run only stops short if the coordinator finds every worker silent for over 1,000 poll intervals | That it's given the right time. How much loss a run survives |
-| The comparison is fair | Both schemes run with the same numbers of workers and blocks, and take speeds and departures from the same conditions, as does every block count of a sweep. Who is slow in a round depends neither on the pieces' size nor on `--speeds` | That each worker then gets its own speed and departure. On a perfect network, both schemes' waits are exactly a plain model's, with departures, at each size up to 12 workers |
-| Measured speeds are followed | A piece's time is its round's figure for a worker, times the height divided by the blocks and rounded up, times the columns of that round's input. It's `--slowdown` times that if the worker is slow | That it's the figure of the worker that does the work, even a stand-in. Reading the file, refusing a bad one, and the defaults that it sets |
-| A sweep's rows are single runs | Each block count's figures come from the same comparison that a single run makes, with only the count changed. The median and the 95th are at their places among the sorted waits, and the worst is the greatest | That the options mean the same with `--sweep` as without, so that printed rows match single runs on faulty networks. Which counts are tried. How much memory a sweep takes |
-| The best is the best | A scheme has a best just when one of its runs finished. It's one of those, none has a smaller total, and none with the same total has more blocks | Printing it, the ratio and the exit code |
-| A summary stays small | A run returns no product if it's asked to keep none, and otherwise all that it recovered | That `--summary` asks for that, and changes nothing else that's printed. How much memory it takes |
+| The product is exact | Every product that a run recovers, printed or not, is the ordinary product of the matrix and that round's input | |
+| It finishes as soon as it can | A round ends on the very reply that leaves only one possible product. Its wait runs from the end of the round before, and the total is the sum of the waits | |
+| Nothing counts twice | An answer is new only if it rules out something that was still possible. One that's repeated, redundant or from another round brings the end no closer. Each is recorded once, as what it is, and a finished round has one new answer for each block | |
+| Departures are made up for | A poll takes a worker to have left just when it has been silent for over 10 poll intervals, and any reply brings it back. While anyone is present, each poll asks a present worker for every unsettled piece or a copy. That worker has or is sent the rows, and takes the piece on unless it has heard that it's no longer needed. When one round gives way to the next, no two present workers share a piece | That you get your product while one worker remains and its replies get through. Which worker stands in, and which keeps the piece |
+| Exempt workers are spared | An exempt worker is never chosen as a stand-in while one that isn't exempt is present. The same workers are exempt throughout, under both schemes and at every block count. No stand-in is chosen while everyone is present | That `--exempt` changes nothing that's printed if nobody is taken to have left |
+| Needless work is skipped | A poll asks nobody for a settled piece, asks a worker only for its first copy of a piece, and tells it which of its pieces are settled. Within a round, a worker takes on only what it's asked for, and never begins a piece that it has multiplied or been told is settled. It drops only settled pieces that it hasn't begun | That a worker never begins a *copy* of a piece that it has multiplied in that round |
+| It doesn't give up early | A run stops short only if the coordinator finds every worker silent for over 1,000 poll intervals | How much loss a run survives |
+| The comparison is fair | Both schemes are given the same workers, blocks, speeds, departures and network settings. For the same `--slow`, who is slow in a round depends on neither the pieces' size nor `--speeds` | That each worker then keeps to its own speed and departure, and the network to its settings |
+| Measured speeds are followed | The time worked out for a piece is a measured figure, times a block's rows (rounded up), times the input's columns. It's `--slowdown` times that for a slow worker | That the figure and the input are those of the right round, that the figure is that of the worker doing the work, and that the work then takes that long |
+| A sweep's rows are single runs | Each row comes from the comparison that a single run makes, with only the block count changed. Its median, 95th and worst are those of that run's waits | That the options mean the same with `--sweep` as without. Which counts are tried. How much memory it takes |
+| The best is the best | A scheme has a best if any of its runs finished. It's the finished run with the least total wait, and a tie goes to more blocks | |
+| A summary stays small | A run that's asked to keep no products returns none. Otherwise it returns all that it recovered | That `--summary` asks for that, and changes nothing else that's printed. How much memory it takes |
 
 Two things are checked at run time, and would stop the program: that no division rounds, and that a
 redundant answer agrees with the others.
