@@ -249,6 +249,17 @@ test "options that don't fit together are refused" with scenarios {
   })
 }
 
+test "too many workers or rounds are refused, before any file is read" with scenarios {
+  with_tool(() => {
+    for files in ["a missing", "a x"] {
+      expect run_command("{files} --workers 100001")
+        == refusal("--workers must be 1 to 100000 (see --help)")
+      expect run_command("{files} --rounds 1000001 --summary")
+        == refusal("--rounds must be 1 to 1000000 (see --help)")
+    }
+  })
+}
+
 const perfect_network = "--delay 0ms --loss 0 --late 0 --repeat 0"
 
 // Adds a file of these speeds, a matrix of twelve rows and a vector.
