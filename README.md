@@ -37,8 +37,16 @@ Here workers 1 and 7 leave as round 2 begins. Under duplication, they had the on
     Duplication waited 4.10 times as long.
 
 `--timeline` lists each answer, departure and replacement. `--help` has the options for the workers
-and the network. The exit code is 1 if the coordinator gave up, 2 for a bad file or option, and 3
-if output was lost.
+and the network. The exit code is 1 if the coordinator gave up, 2 for a bad file or option, 3 if
+output was lost, and 102 if memory ran out.
+
+**`--workers` goes up to 100,000, and `--rounds` up to 1,000,000.** Counts that come from a file of
+speeds have no limit. A smaller run may still not fit in memory, which grows with:
+- **The workers times the blocks,** since each piece has a weight for every block. 10,000 of each
+  take 3.3 GB. By default there are half as many blocks as workers, so with many, give `--blocks`.
+- **The workers times a piece's size,** which is the matrix's size divided by the blocks.
+- **The rounds times the answers in each,** since every answer is recorded. A million rounds at 2 × 2
+  take 780 MB with `--summary`. Without it, every product is kept too.
 
 **One remaining worker is enough, if its replies get through.** The coordinator gives up after 1,000
 polls in a row with no reply from anyone, since it can't tell that from everyone having left. A poll

@@ -16,6 +16,8 @@ const usual_workers = 12
 const usual_slow = 20
 
 type Count = Int where 1 <= it <= 0xffff_ffff
+type WorkerCount = Int where 1 <= it <= 100_000
+type RoundCount = Int where 1 <= it <= 1_000_000
 type Inputs = List<cli.File> where it.size > 0
 
 // Multiplies MATRIX by each INPUT on simulated workers, and compares the wait with duplication.
@@ -28,13 +30,13 @@ data Options {
   // try both schemes at every block count, and print only their waits and which is best; it needs
   // --speeds, and can't have --timeline
   sweep: Bool,
-  workers: Count?,  // how many workers there are (12 by default, or the columns of --speeds)
+  workers: WorkerCount?,  // how many workers there are (12 by default, or the columns of --speeds)
   // how many blocks to cut MATRIX into, if not half of --workers; --sweep tries each that's given,
   // and otherwise the last wins
   blocks: List<Text>,
   // go round the inputs until this many products are done (by default, the number of inputs or of
   // lines in --speeds, whichever is more)
-  rounds: Count?,
+  rounds: RoundCount?,
   leave: List<(Count, Count)>,  // a worker leaves as a round begins
   // don't give this worker the piece of one that has left, unless only exempt workers seem to
   // remain

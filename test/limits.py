@@ -37,3 +37,8 @@ for option, (least, most) in ranges.items():
         else:
             expected = 1 if (option, value) == ("--loss", 100) else 0
             assert result.returncode == expected, f"{option} {value} exits with {result.returncode}"
+
+# A count that comes from a file of speeds has no such limit.
+with open("speeds", "w") as file:
+    file.write("1 " * (ranges["--workers"][1] + 1))
+assert run("one", "one", "--summary", "--speeds=speeds").stdout.startswith("100,001 workers")
