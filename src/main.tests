@@ -551,6 +551,38 @@ test "the timeline shows an exempt worker standing in once nobody else remains" 
   })
 }
 
+const exempt_relieved: [u8] = embed "../test/expected/exempt_relieved.txt"
+const exempt_relieved_timeline: [u8] = embed "../test/expected/exempt_relieved_timeline.txt"
+const exempt_had_it_first: [u8] = embed "../test/expected/exempt_had_it_first.txt"
+const exempt_alone: [u8] = embed "../test/expected/exempt_alone.txt"
+
+// Of three workers, the first is slow and exempt, and the last leaves at once.
+fn expect_of_three(options: Str, expected: [u8]) {
+  with_speeds("90000 20000 25000\n", () => {
+    write_file("left", example_matrix)
+    write_file("right", example_input)
+    workers = "--speeds speeds.txt --blocks 3 --leave 3=1 --exempt 1"
+    expect run_command("left right {workers} --summary {options}")
+      == CommandResult { stdout: expected.utf8_lossy() }
+  })
+}
+
+test "after a brief silence, an exempt worker stands in only until the round ends" with scenarios {
+  expect_of_three("--rounds 20 --late 100 --seed 6", exempt_relieved)
+}
+
+test "the stand-in that relieves an exempt worker is listed like any other" with scenarios {
+  expect_of_three("--rounds 2 --late 100 --seed 6 --timeline", exempt_relieved_timeline)
+}
+
+test "an exempt worker leaves a piece to a stand-in that got it later" with scenarios {
+  expect_of_three("--rounds 2 --loss 60 --seed 378 --timeline", exempt_had_it_first)
+}
+
+test "an exempt worker that's left alone keeps its pieces from round to round" with scenarios {
+  expect_of_three("--rounds 4 --leave 2=2 {perfect_network}", exempt_alone)
+}
+
 test "exempting everyone is the same as exempting nobody" (seed: u16) with scenarios {
   with_tool(() => {
     command = "a x y --workers 3 --leave 1=2 --loss 70 --seed {seed} --timeline"
