@@ -61,7 +61,7 @@ pub fn Coordinator.new(
 ) -> Coordinator {
   require not job.inputs.is_empty(), poll_interval > 0s
   claim result.round.job == job and result.products.are_kept == keeps_products
-  claim result.roster.exempts_just(exempt)
+  claim result.roster.exempts_just(exempt) and result.roster.spares_exempt()
   claim every member in result.roster.members {
     member.is_present and member.last_heard == 0s and member.stored.is_empty()
   }
@@ -237,6 +237,9 @@ pub fn Coordinator.receive(edit self, now: Duration, worker: Size, reply: Reply)
 
   // However workers have come and gone, no round begins with two of them doing the same job.
   claim if @round.number > old @round.number { @roster.is_without_overlap() }
+
+  // Nor does one begin with an exempt worker standing in, while one that isn't exempt is present.
+  claim if @round.number > old @round.number { @roster.spares_exempt() }
 
   // Until then, each worker keeps its pieces, in the order that it got them.
   claim if @round.number == old @round.number { @roster.only_adds_to(old @roster) }

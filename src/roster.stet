@@ -38,7 +38,7 @@ pub fn Roster.new(originals: [Size], exempt: Set<Size> = Set()) -> Roster {
     member.is_present and member.last_heard == 0s and member.stored.is_empty()
   }
 
-  claim result.exempts_just(exempt)
+  claim result.exempts_just(exempt) and result.spares_exempt()
 
   Roster {
     members: List.filled_by(originals.size, owner => Member {
@@ -68,6 +68,17 @@ pub spec fn Roster.spares_exempt_since(self, before: Roster) -> Bool {
   if any member in @members { member.is_present and not member.is_exempt } {
     every worker, member in @members {
       if member.is_exempt { member.pieces == before.members[worker].pieces }
+    }
+  }
+}
+
+// Whether each exempt worker has only its own piece, or else nobody else is present.
+pub spec fn Roster.spares_exempt(self) -> Bool {
+  if any member in @members { member.is_present and not member.is_exempt } {
+    every worker, member in @members {
+      if member.is_exempt {
+        every piece in member.pieces { piece == worker }
+      }
     }
   }
 }

@@ -79,7 +79,7 @@ test "exempt workers are chosen only while nobody else is there" {
 type Id = Int where 0 <= it < 5
 
 // Each poll hears from the workers that are listed for it, and a round ends after its polls.
-test "a round begins with each piece at the earliest of its holders that's present" (
+test "as a round begins, exempt stand-ins give way, and then the earliest holder keeps a piece" (
   has_copies: Bool,
   exempt: List<Id>,
   rounds: List<List<List<Id>>>,
@@ -98,11 +98,18 @@ test "a round begins with each piece at the earliest of its holders that's prese
     }
 
     roster.release_stand_ins()
+    members = roster.members
+    has_others = members.any(member => member.is_present and not member.is_exempt)
     for piece in 0..5 {
-      earliest = holders[piece].first_where(worker => roster.members[worker].is_present)
-      holders[piece].retain(worker => roster.members[worker].pieces.has(piece))
-      expect holders[piece].first() == piece
-      expect holders[piece].filter(worker => roster.members[worker].is_present).last() == earliest
+      var kept = List<Int>()
+      for worker in holders[piece] {
+        if has_others and members[worker].is_exempt and worker != piece { continue }
+        kept.push(worker)
+        if members[worker].is_present { break }
+      }
+
+      for worker, member in members { expect member.pieces.has(piece) == kept.has(worker) }
+      holders[piece] = kept
     }
   }
 }
