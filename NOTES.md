@@ -1,12 +1,7 @@
 # Notes
 
 ## Open questions about the spec
-- What should happen when only exempt workers are believed to be there? The ticket for `--exempt`
-  passes them over with no exception, but rules 5 and 8 need someone to take the piece. Those rules
-  win, so an exempt worker then stands in.
-- Should that piece move on if a worker that isn't exempt later turns out to be there? The ticket only
-  speaks of when a stand-in is chosen. So, as with any stand-in, it moves only if the worker that's
-  back had it earlier. Under heavy loss, an exempt worker can thus keep it for the rest of the run.
+None.
 
 ## Rules that must always hold
 1. The product that I get is exactly the ordinary product, however large its numbers are.
@@ -14,8 +9,8 @@
 3. A repeated reply or a redundant combination never counts as new information.
 4. A reply from an earlier round never counts toward this one.
 5. When a worker leaves, its pieces go to workers that are still there, so I get my product as long
-   as one worker remains, unless 1,000 polls in a row bring no reply from anyone. Heavy loss can do
-   that even if nobody has left.
+   as one worker remains, even an exempt one, unless 1,000 polls in a row bring no reply from anyone.
+   Heavy loss can do that even if nobody has left.
 6. The comparison is fair: both schemes, at every block count, meet the same measured speeds, slow
    workers and departures, and have the same exempt workers.
 7. Within a round, no worker begins a piece that it has been told is settled, or a copy of one that
@@ -27,6 +22,8 @@
 10. What a sweep calls best finished, and no finished run of its scheme has a smaller total.
 11. An exempt worker is never chosen as a stand-in while one that isn't exempt is believed to be there.
 12. In a run where nobody is taken to have left, `--exempt` changes nothing that's printed.
+13. No round begins with an exempt worker standing in while one that isn't exempt is believed to be
+    there.
 
 ## Other rules
 - Replies determine the answer when their weights and values alone leave only one possibility. The
@@ -64,7 +61,11 @@
 ### With `--exempt`
 - A stand-in is chosen in the usual way among the workers that aren't exempt, even if they all have
   more pieces or a copy. If none of them is believed to be there, it's chosen in the usual way among
-  the exempt ones. In every other way, an exempt worker is an ordinary one.
+  the exempt ones, and no piece is taken from it within a round.
+- As a round begins, if a worker that isn't exempt is believed to be there, every exempt worker gives
+  up all pieces but its own. That includes one that seems to have left, and coming back doesn't restore
+  them. Of the others that have such a piece, the earliest that's believed to be there keeps it. If
+  there's none, the round's first poll chooses a stand-in, which is listed and counted like any other.
 - The order of the uses doesn't matter, nor does naming a worker twice. Exempting every worker is
   allowed, and is the same as exempting none. One value that isn't a worker refuses the whole command.
 

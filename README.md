@@ -131,8 +131,9 @@ way an exempt worker is an ordinary one, with a piece of its own. The option als
 `--speeds`, and applies to both schemes and to every block count of a sweep.
 
 **An exempt worker does stand in if only exempt workers seem to remain,** since you might otherwise
-get no product. It then keeps the piece as any stand-in does, until a worker that had it earlier is
-back. Heavy loss can bring that about while the others are still there.
+get no product. Lost or late messages can bring that about while the others are still there. It keeps
+the piece for the rest of that round, and gives it up as soon as a round begins with a worker that
+isn't exempt believed to be there.
 
 ## What's proved, and what's only tested
 The proofs hold for any weights and any order of messages, and assume that the standard library and
@@ -155,7 +156,7 @@ These are only tested, and several rules depend on them:
 | It finishes as soon as it can | A round ends on the very reply that leaves only one possible product. Its wait runs from the end of the round before, and the total is the sum of the waits | |
 | Nothing counts twice | An answer is new only if it rules out something that was still possible. One that's repeated, redundant or from another round brings the end no closer. Each is recorded once, as what it is, and a finished round has one new answer for each block | |
 | Departures are made up for | A poll takes a worker to have left just when it has been silent for over 10 poll intervals, and any reply brings it back. While anyone is present, each poll asks a present worker for every unsettled piece or a copy. That worker has or is sent the rows, and takes the piece on unless it has heard that it's no longer needed. When one round gives way to the next, no two present workers share a piece | That you get your product while one worker remains and its replies get through. Which worker stands in, and which keeps the piece |
-| Exempt workers are spared | An exempt worker is never chosen as a stand-in while one that isn't exempt is present. The same workers are exempt throughout, under both schemes and at every block count. No stand-in is chosen while everyone is present | That `--exempt` changes nothing that's printed if nobody is taken to have left |
+| Exempt workers are spared | An exempt worker is never chosen as a stand-in while one that isn't exempt is present, and no round then begins with it holding any piece but its own. No piece is taken from a worker within a round. The same workers are exempt throughout, under both schemes and at every block count. No stand-in is chosen while everyone is present | That `--exempt` changes nothing that's printed if nobody is taken to have left |
 | Needless work is skipped | A poll asks nobody for a settled piece, asks a worker only for its first copy of a piece, and tells it which of its pieces are settled. Within a round, a worker takes on only what it's asked for, and never begins a piece that it has multiplied or been told is settled. It drops only settled pieces that it hasn't begun | That a worker never begins a *copy* of a piece that it has multiplied in that round |
 | It doesn't give up early | A run stops short only if the coordinator finds every worker silent for over 1,000 poll intervals | How much loss a run survives |
 | The comparison is fair | Both schemes are given the same workers, blocks, speeds, departures and network settings. For the same `--slow`, who is slow in a round depends on neither the pieces' size nor `--speeds` | That each worker then keeps to its own speed and departure, and the network to its settings |

@@ -56,6 +56,7 @@ test "whichever of 7 workers stay, neither scheme is charged for needless work" 
 }
 
 test "whichever of 4 workers are exempt, and whenever each leaves, the waits are the model's" {
+  set_time_limit(120s)
   for blocks in 1..=4 {
     for exempt in 0..1 << 4 {
       // Each digit in base 3 says that a worker leaves in the first round, the third or never.

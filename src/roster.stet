@@ -198,6 +198,10 @@ pub fn Roster.place_replacements(edit self) -> List<Placement> {
   placements
 }
 
+fn Roster.can_spare_exempt(self) -> Bool {
+  @members.any(member => member.is_present and not member.is_exempt)
+}
+
 // The workers that are present and aren't exempt. If there are none, the exempt ones have to do,
 // since the round might otherwise never end.
 fn Roster.stand_in_candidates(self) -> List<Size> {
@@ -207,7 +211,7 @@ fn Roster.stand_in_candidates(self) -> List<Size> {
     every worker in result { not @members[worker].is_exempt }
   }
 
-  spares_exempt = @members.any(member => member.is_present and not member.is_exempt)
+  spares_exempt = @can_spare_exempt()
   var candidates = List<Size>()
   for worker, member in @members {
     invariant if candidates.is_empty() {
@@ -235,19 +239,37 @@ fn Roster.best_stand_in(self, piece: Size, candidates: [Size]) -> Size {
   }) else panic("there's a candidate")
 }
 
-// Takes a piece back from a stand-in if a worker that had it earlier has returned. This waits for a
-// round's end, so that a worker that comes and goes can't keep a piece from ever being finished.
+// Takes a piece back from a stand-in that's exempt, unless only exempt workers are present, or if a
+// worker that had it earlier has returned. This waits for a round's end, so that a worker that
+// comes and goes can't keep a piece from ever being finished.
 pub fn Roster.release_stand_ins(edit self) {
-  claim @is_reassignment_of(old self) and @is_without_overlap()
-  claim every piece in 0..@members.size {
-    if (old self).covers(piece) { @covers(piece) }
+  claim @is_reassignment_of(old self) and @is_without_overlap() and @spares_exempt()
+
+  // A piece is only left in need of a stand-in to spare an exempt one.
+  spec has_others = any member in old @members { member.is_present and not member.is_exempt }
+  claim every worker, before in old @members {
+    every piece in before.pieces {
+      if before.is_present and not (has_others and before.is_exempt and piece != worker) {
+        @covers(piece)
+      }
+    }
   }
 
   claim every worker, member in @members {
     every piece in member.pieces { (old @members)[worker].pieces.has(piece) }
   }
 
-  @holders = @holders.map(workers => up_to_first_present(workers, @members))
+  spares_exempt = @can_spare_exempt()
+  @holders = @holders.map(workers => keepers(workers, @members, spares_exempt))
+  prove every piece, workers in old @holders {
+    every worker in workers {
+      if @members[worker].is_present
+          and not (spares_exempt and @members[worker].is_exempt and piece != worker) {
+        @holders[piece].any(keeper => @members[keeper].is_present)
+      }
+    }
+  }
+
   for worker in 0..@members.size {
     invariant every done in 0..worker {
       every piece in 0..@holders.size {
@@ -257,17 +279,37 @@ pub fn Roster.release_stand_ins(edit self) {
 
     @members[worker].pieces.retain(piece => @holders[piece].has(worker))
   }
+
+  prove every piece, workers in @holders {
+    if workers.any(keeper => (old @members)[keeper].is_present) { @covers(piece) }
+  }
 }
 
-fn up_to_first_present(workers: [Size], members: [Member]) -> List<Size> {
-  require workers.all(worker => worker < members.size)
-  claim result.first() == workers.first() and every worker in result { workers.has(worker) }
-  claim result.any(worker => members[worker].is_present)
-    == workers.any(worker => members[worker].is_present)
+// Which of a piece's holders keep it. The first is its owner, who always does.
+fn keepers(holders: [Size], members: [Member], spares_exempt: Bool) -> List<Size> {
+  require holders.all(worker => worker < members.size)
+  claim result.first() == holders.first() and every worker in result { holders.has(worker) }
+  claim every worker in result {
+    if spares_exempt and members[worker].is_exempt { holders.first() == worker }
+  }
+
+  claim every worker in holders {
+    spec is_spared = spares_exempt and members[worker].is_exempt and holders.first() != worker
+    if members[worker].is_present and not is_spared {
+      result.any(keeper => members[keeper].is_present)
+    }
+  }
+
   claim every worker in result {
     if members[worker].is_present { result.last() == worker }
   }
 
-  first = workers.find_where(worker => members[worker].is_present) else return workers
-  workers[..first + 1]
+  var kept = List<Size>()
+  for worker in holders {
+    if spares_exempt and members[worker].is_exempt and worker != holders[0] { continue }
+    kept.push(worker)
+    if members[worker].is_present { break }
+  }
+
+  kept
 }

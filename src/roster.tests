@@ -65,15 +65,28 @@ test "exempt workers are chosen only while nobody else is there" {
   expect roster.place_replacements()
     == [Placement { piece: 2, worker: 0 }, Placement { piece: 3, worker: 1 }]
 
-  // Worker 2 gets back its own piece, but not one that it never had.
+  // Worker 2 is back, but relieves them only when the round ends.
   _ = roster.hear_only([0, 1, 2], 2s)
-  roster.release_stand_ins()
   expect roster.place_replacements() == []
-  expect roster.pieces() == "[[0], [1, 3], [2], [3]]"
+  expect roster.pieces() == "[[0, 2], [1, 3], [2], [3]]"
+  roster.release_stand_ins()
+  expect roster.place_replacements() == [Placement { piece: 3, worker: 2 }]
+  expect roster.pieces() == "[[0], [1], [2, 3], [3]]"
 
   _ = roster.hear_only([0, 2], 3s)
-  expect roster.place_replacements()
-    == [Placement { piece: 1, worker: 2 }, Placement { piece: 3, worker: 2 }]
+  expect roster.place_replacements() == [Placement { piece: 1, worker: 2 }]
+}
+
+test "an exempt stand-in that seems to have left gives up its pieces too, and for good" {
+  var roster = Roster([0, 1, 2], Set.of([0]))
+  _ = roster.hear_only([0], 1s)
+  _ = roster.place_replacements()
+  _ = roster.hear_only([1], 2s)
+  _ = roster.place_replacements()
+  expect roster.pieces() == "[[0, 1, 2], [1, 0, 2], [2]]"
+  roster.release_stand_ins()
+  expect roster.hear_from(0, 2s)
+  expect roster.pieces() == "[[0], [1, 0, 2], [2]]"
 }
 
 type Id = Int where 0 <= it < 5

@@ -116,6 +116,8 @@ fn Model.plan_work(
   }
 }
 
+// Only a worker that has really left falls silent here. So nobody returns, and no stand-in ever
+// gives up a piece, even if it's exempt. roster.tests has the model of that.
 fn Model.replace_silent(edit self, now: Duration) {
   present = @workers().filter(worker => now - @last_heard[worker] <= poll_interval * 10)
   for piece in @workers() {
