@@ -178,23 +178,34 @@ fn request_for(member: Member, round: Round) -> Request {
   claim result.is_workable_with(member.stored)
 
   var orders = List<Order>(), settled = List<Size>()
-  var is_asked = List.filled(round.job.pieces.size, false)  // For each piece that's an original.
-  for piece in member.pieces {
-    invariant every other, first in round.job.originals {
-      is_asked[first] == any order in orders { round.job.are_copies(order.piece, other) }
+  if member.pieces is [own] {
+    // Most workers have just their own piece, and are quicker to handle without the sets below.
+    if round.is_settled(own) {
+      settled.push(own)
+    } else {
+      orders.push(order_for(own, member.stored.has(own), round.job))
     }
+  } else {
+    stored = Set.of(member.stored)
+    var asked = Set<Size>()  // The originals of the pieces in `orders`.
+    for piece in member.pieces {
+      invariant every other, first in round.job.originals {
+        asked.has(first) == any order in orders { round.job.are_copies(order.piece, other) }
+      }
 
-    original = round.job.originals[piece]
-    if round.is_settled(piece) {
-      settled.push(piece)
-    } else if not is_asked[original] {
-      is_asked[original] = true
-      rows = if member.stored.has(piece) { none } else { some(round.job.pieces[piece]) }
-      orders.push(Order { piece, rows })
+      if round.is_settled(piece) {
+        settled.push(piece)
+      } else if asked.add(round.job.originals[piece]) {
+        orders.push(order_for(piece, stored.has(piece), round.job))
+      }
     }
   }
 
   Request { round: round.number, input: round.job.inputs[round.number], orders, settled }
+}
+
+fn order_for(piece: Size, is_stored: Bool, job: Job) -> Order {
+  Order { piece, rows: if is_stored { none } else { some(job.pieces[piece]) } }
 }
 
 pub fn Coordinator.receive(edit self, now: Duration, worker: Size, reply: Reply) {

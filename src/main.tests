@@ -302,6 +302,18 @@ test "a slow worker takes a multiple of its measured time" with scenarios {
   })
 }
 
+const long_round: [u8] = embed "../test/expected/long_round.txt"
+
+test "a long round on 2,000 workers ends with the quickest of them" with scenarios {
+  set_time_limit(120s)
+  with_speeds("{"1000000 ".repeat(1999)}999000\n", () => {
+    write_file("six", "1\n2\n3\n4\n5\n6\n")
+    write_file("two", "2\n")
+    expect run_command("six two --speeds speeds.txt --blocks 1 {perfect_network}")
+      == CommandResult { stdout: long_round.utf8_lossy() }
+  })
+}
+
 test "there may be fewer rounds than lines of speeds, but not fewer than inputs" with scenarios {
   with_speeds("100\n200\n\n300\n", () => {
     expect run_command("a x y --speeds speeds.txt").stdout.count("Round ") == 3
