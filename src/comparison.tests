@@ -1,4 +1,4 @@
-import ./conditions { Departure, Slowdown }
+import ./conditions { Departure, Departures, Slowdown }
 import ./network { Faults, Percent }
 import ./samples
 import ./timing_model
@@ -30,7 +30,7 @@ test "at each size up to 12 workers, both schemes lose the same holders of a blo
         faults: no_faults,
         slow: 30,
         slowdown: 10,
-        departures,
+        departures: Departures(departures),
       })
     }
   }
@@ -47,7 +47,7 @@ test "whichever of 7 workers stay, neither scheme is charged for needless work" 
         faults: no_faults,
         slow: 30,
         slowdown: 3,
-        departures,
+        departures: Departures(departures),
       }
 
       expect_modeled_waits(7, blocks, conditions)
@@ -70,7 +70,7 @@ test "whichever of 4 workers are exempt, and whenever each leaves, the waits are
           faults: no_faults,
           slow: 30,
           slowdown: 10,
-          departures,
+          departures: Departures(departures),
           exempt: samples.workers_in(exempt, 4),
         })
       }
@@ -93,7 +93,14 @@ test "whoever leaves, both schemes' waits are what one set of speeds and departu
     round: Int(round) % rounds,
   })
 
-  conditions = Conditions { seed, faults: no_faults, slow, slowdown, departures }
+  conditions = Conditions {
+    seed,
+    faults: no_faults,
+    slow,
+    slowdown,
+    departures: Departures(departures),
+  }
+
   expect_modeled_waits(workers, min(sizes.0, sizes.1), conditions)
 }
 
@@ -116,6 +123,15 @@ test "with measured speeds, the waits are the model's for long pieces, short one
   unit = each(1, 997, 17_500)
   speeds = samples.speeds_of(lines, workers, multiples.map(multiple => multiple * unit))
   exempt = samples.workers_in(each(0, Int(exempt_bits)), workers)
-  conditions = Conditions { seed, faults: no_faults, slow, slowdown: 3, departures, speeds, exempt }
+  conditions = Conditions {
+    seed,
+    faults: no_faults,
+    slow,
+    slowdown: 3,
+    departures: Departures(departures),
+    speeds,
+    exempt,
+  }
+
   expect_modeled_waits(workers, min(sizes.0, sizes.1), conditions)
 }

@@ -14,12 +14,31 @@ const work_spread = 40ms
 // The worker stops without a word as this round begins.
 pub data Departure { worker: Size, round: Size }
 
+pub type Departures { pub readonly rounds: Map<Size, Size> }  // For each worker that leaves.
+
+// A worker that's named twice leaves in the earlier round.
+pub fn Departures.new(departures: [Departure] = []) -> Departures {
+  claim every departure in departures {
+    result.rounds.get(departure.worker) is some(round) and round <= departure.round
+  }
+
+  claim every worker, round in result.rounds { departures.has(Departure { worker, round }) }
+
+  var rounds = Map<Size, Size>()
+  for departure in departures {
+    edit round = rounds.get_or_insert(departure.worker, departure.round)
+    round = min(round, departure.round)
+  }
+
+  Departures { rounds }
+}
+
 pub data Conditions {
   seed: Int,
   faults: Faults,
   slow: Percent,  // The chance that a worker is slow for a round.
   slowdown: Slowdown,
-  departures: List<Departure>,
+  departures: Departures,
   speeds: Frozen<Speeds>? = none,
   exempt: Set<Size> = Set(),  // The workers to pass over when a stand-in is chosen.
 }
@@ -66,7 +85,7 @@ pub proof fn same_workers_are_slow(
 }
 
 pub fn Conditions.has_left(self, worker: Size, round: Size) -> Bool {
-  @departures.any(departure => departure.worker == worker and departure.round <= round)
+  @departures.rounds.get(worker) is some(left_in) and left_in <= round
 }
 
 // Long enough that a poll's replies usually arrive before the next.

@@ -7,7 +7,7 @@ fn work_times(
   seed: Int = 1,
 ) -> List<List<Duration>> {
   faults = Faults { delay: 0s, loss: 0, repeat: 0, late: 0 }
-  conditions = Conditions { seed, faults, slow, slowdown: 7, departures: [], speeds }
+  conditions = Conditions { seed, faults, slow, slowdown: 7, departures: Departures(), speeds }
   size = WorkSize { rows: 3, columns: 5 }
   List.filled_by(
     30,

@@ -39,6 +39,7 @@ pub type Coordinator {
   pub readonly log: List<Entry> = [],
   pub readonly next_poll: Duration = 0s,
   poll_interval: Duration,
+  last_sender: Size = 0,
 }
   claim @roster.members.size == @round.job.pieces.size
   claim every number, product in @products.recovered { @round.job.is_result(number, product) }
@@ -81,6 +82,12 @@ pub fn Coordinator.has_given_up(self, now: Duration) -> Bool {
     == every member in @roster.members { member.last_heard < now - @poll_interval * 1000 }
 
   cutoff = now - @poll_interval * polls_before_giving_up
+
+  // This is asked after every event, and whoever replied last nearly always settles it.
+  if @roster.members.get(@last_sender) is some(sender) and sender.last_heard >= cutoff {
+    return false
+  }
+
   @roster.members.all(member => member.last_heard < cutoff)
 }
 
@@ -267,6 +274,7 @@ pub fn Coordinator.receive(edit self, now: Duration, worker: Size, reply: Reply)
       + judgment(old @round, now, worker, reply)
       + logged_if(@products.size > old @products.size, now, :finished(old @round.number))
 
+  @last_sender = worker
   if @roster.hear_from(worker, now) { @log.push(Entry { time: now, note: :returned(worker) }) }
 
   match reply {

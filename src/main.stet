@@ -3,7 +3,7 @@ import cli
 import io
 import system
 import ./comparison { Plan }
-import ./conditions { Conditions, Departure, Slowdown }
+import ./conditions { Conditions, Departure, Departures, Slowdown }
 import ./matrix { Matrix }
 import ./matrix_text
 import ./network { Delay, Faults, Percent }
@@ -135,11 +135,11 @@ fn Options.block_counts(self, given: [Size], workers: Size, height: Size) -> Lis
 }
 
 fn Options.conditions(self, workers: Size, rounds: Size, speeds: Frozen<Speeds>?) -> Conditions {
-  departures = @leave.map(((worker, round)) => {
+  departures = Departures(@leave.map(((worker, round)) => {
     if worker > workers { refuse("--leave: there's no worker {worker}") }
     if round > rounds { refuse("--leave: there's no round {round}") }
     Departure { worker: worker - 1, round: round - 1 }
-  })
+  }))
 
   exempt = Set.of(@exempt.map(worker => {
     if worker > workers { refuse("--exempt: there's no worker {worker}") }

@@ -110,7 +110,7 @@ test "on a perfect network, it prints the model's waits for both schemes" (seed:
     faults: Faults { delay: 0s, loss: 0, repeat: 0, late: 0 },
     slow: 40,
     slowdown: 3,
-    departures: [Departure { worker: 0, round: 1 }, Departure { worker: 3, round: 2 }],
+    departures: Departures([Departure { worker: 0, round: 1 }, Departure { worker: 3, round: 2 }]),
   }
 
   both =
@@ -213,6 +213,15 @@ test "if everyone leaves, it prints the products that it has, and fails" with sc
       exit_code: 1,
       stdout: expected_giving_up.utf8_lossy(),
       stderr: "outrun: gave up in round 2: no worker replies\n",
+    }
+  })
+}
+
+test "a worker that's told to leave twice goes the first time" with scenarios {
+  with_tool(() => {
+    command = "a x --rounds 3 --workers 1"
+    for leaving in ["--leave 1=2 --leave 1=3", "--leave 1=3 --leave 1=2"] {
+      expect run_command("{command} {leaving}") == run_command("{command} --leave 1=2")
     }
   })
 }

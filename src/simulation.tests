@@ -1,4 +1,4 @@
-import ./conditions { Departure }
+import ./conditions { Departure, Departures }
 import ./coordinator { Note }
 import ./matrix_text
 import ./messages { Answer }
@@ -12,7 +12,7 @@ import ./matrix { Matrix }
 const no_faults = Faults { delay: 0s, loss: 0, repeat: 0, late: 0 }
 
 fn calm(seed: Int) -> Conditions {
-  Conditions { seed, faults: no_faults, slow: 0, slowdown: 10, departures: [] }
+  Conditions { seed, faults: no_faults, slow: 0, slowdown: 10, departures: Departures() }
 }
 
 // Twelve workers and six blocks, with a different input in each round.
@@ -54,7 +54,14 @@ test "on a faulty network, any one worker that stays is enough" (
   faults = Faults { delay: 5ms, loss, repeat, late }
   exempt = samples.workers_in(each(0, Int(exempt_bits)), workers)
   expect has_every_product(
-    run(job, Conditions { seed, faults, slow, slowdown: 10, departures, exempt }),
+    run(job, Conditions {
+      seed,
+      faults,
+      slow,
+      slowdown: 10,
+      departures: Departures(departures),
+      exempt,
+    }),
     job,
   )
 }
@@ -111,7 +118,14 @@ test "as workers seem to come and go, an exempt one stands in only when no other
   exempt = samples.workers_in(each(0b1101_0111_1011, 0b0111_1110_1110), 12)
   var to_exempt = 0, to_anyone = 0
   for seed in 1..=10 {
-    outcome = run(job, Conditions { ..calm(seed), faults, slow: 20, departures, exempt })
+    outcome = run(job, Conditions {
+      ..calm(seed),
+      faults,
+      slow: 20,
+      departures: Departures(departures),
+      exempt,
+    })
+
     expect has_every_product(outcome, job)
     to_exempt += last_resorts(outcome.log, exempt)
     to_anyone += outcome.log.count(entry => entry.note is :placed(_, _))
@@ -274,7 +288,14 @@ test "whatever the network does, each worker does just the work that it can't kn
     .filter(departure => stayers.all(stayer => stayer != departure.worker))
   [loss, repeat, slow] = chances
   faults = Faults { delay: 5ms, loss, repeat, late: 50 }
-  var simulation = Simulation(job, Conditions { seed, faults, slow, slowdown: 3, departures })
+  var simulation = Simulation(job, Conditions {
+    seed,
+    faults,
+    slow,
+    slowdown: 3,
+    departures: Departures(departures),
+  })
+
   var foremen = List.filled(9, Foreman { job })
   while not simulation.is_over() {
     if simulation.due() is some(due) {
@@ -299,15 +320,18 @@ test "only duplication has to wait for a replacement when both holders of a bloc
     Departure { worker: 0, round: 0 },
     Departure { worker: 6, round: 0 },
   ]
-  conditions = Conditions { ..calm(1), departures }
+  conditions = Conditions { ..calm(1), departures: Departures(departures) }
   expect run(sample_job(:combined, 1), conditions).waits()[0] <= 120ms
   expect run(sample_job(:duplicated, 1), conditions).waits()[0] > 10 * conditions.poll_interval()
 }
 
 test "it gives up if nobody can be reached, and keeps the rounds that it finished" {
   everyone = List.filled_by(12, worker => Departure { worker, round: 1 })
-  expect run(sample_job(:combined, 3), Conditions { ..calm(1), departures: everyone }).products.size
-    == 1
+  expect run(sample_job(:combined, 3), Conditions {
+    ..calm(1),
+    departures: Departures(everyone),
+  }).products.size == 1
+
   expect run(sample_job(:combined, 3), Conditions {
     ..calm(1),
     faults: Faults { ..no_faults, loss: 100 },

@@ -39,7 +39,7 @@ pub fn waits(
   var all_waits = List<Duration>(), start = 0s
   for round in 0..rounds {
     remaining = model.workers().filter(worker => {
-      conditions.departures.all(leaver => leaver.worker != worker or leaver.round > round)
+      conditions.departures.rounds.all((leaver, left_in) => leaver != worker or left_in > round)
     })
 
     if remaining.is_empty() { break }
