@@ -3,6 +3,7 @@
 // Worker i owns piece i. A worker that falls silent is taken to have left, and another stands in
 // for it. The silence may only be the network's, so it's still asked for its pieces, and may
 // return.
+import ./stand_ins { StandIns }
 
 pub data Member {
   pieces: List<Size>,
@@ -181,15 +182,18 @@ pub fn Roster.place_replacements(edit self) -> List<Placement> {
   claim @workload() == (old self).workload() + result.size
   claim every placement in result { not (old self).covers(placement.piece) }
 
+  if @holders.all(workers => workers.any(holder => @members[holder].is_present)) { return [] }
   candidates = @stand_in_candidates()
   if candidates.is_empty() { return [] }
 
+  var stand_ins =
+    StandIns(candidates.map(worker => @members[worker].pieces.map(piece => @originals[piece])))
   var placements = List<Placement>()
   for piece in 0..@members.size {
     invariant every done in 0..piece { @covers(done) }
 
     if @holders[piece].any(holder => @members[holder].is_present) { continue }
-    worker = @best_stand_in(piece, candidates)
+    worker = candidates[stand_ins.choose(@originals[piece])]
     @members[worker].pieces.push(piece)
     @holders[piece].push(worker)
     placements.push(Placement { piece, worker })
@@ -225,18 +229,6 @@ fn Roster.stand_in_candidates(self) -> List<Size> {
   }
 
   candidates
-}
-
-// The least busy of these workers. One that has a copy of this piece comes last, since a second
-// copy on the same worker would be no sooner and no safer.
-fn Roster.best_stand_in(self, piece: Size, candidates: [Size]) -> Size {
-  require not candidates.is_empty()
-  claim candidates.has(result)
-
-  candidates.min_by(worker => {
-    pieces = @members[worker].pieces
-    (pieces.any(other => @originals[other] == @originals[piece]), pieces.size)
-  }) else panic("there's a candidate")
 }
 
 // Takes a piece back from a stand-in that's exempt, unless only exempt workers are present, or if a
