@@ -121,6 +121,8 @@ pub fn Worker.receive(edit self, request: Request) -> List<Reply> {
     @queue.retain(piece => piece == begun or not @settled.has(piece))
   }
 
+  // The queue but for its first piece. Most workers have no more, and then this takes no memory.
+  var waiting = Set.of(@queue[min(1, @queue.size)..])
   for done, order in request.orders {
     invariant every earlier in request.orders[..done] {
       @queue.has(earlier.piece)
@@ -130,8 +132,10 @@ pub fn Worker.receive(edit self, request: Request) -> List<Reply> {
 
     if @answers.first_where(answer => answer.piece == order.piece) is some(answer) {
       replies.push(:answer(answer))
-    } else if @stored.has(order.piece) and not @settled.has(order.piece) {
-      @queue.push_unique(order.piece)
+    } else if @queue.first() != order.piece
+        and @stored.has(order.piece)
+        and not @settled.has(order.piece) {
+      if @queue.is_empty() or waiting.add(order.piece) { @queue.push(order.piece) }
     }
   }
 
