@@ -1,4 +1,5 @@
 // Runs a coordinator and its workers on a simulated clock and network.
+import ./agenda { Agenda }
 import ./conditions { Conditions, WorkSize }
 import ./coordinator { Coordinator, Entry, finish_times, new_answer_count }
 import ./job { Job }
@@ -13,9 +14,7 @@ pub data Outcome { products: Products, log: List<Entry> }
 type Event = request(Request) | reply(Reply) | work_done(Task)
 
 // An event at a worker, or on its way from one.
-data Scheduled { time: Duration, sequence: Int, worker: Size, event: Event }
-
-fn is_sooner(a: Scheduled, b: Scheduled) -> Bool { (a.time, a.sequence) < (b.time, b.sequence) }
+data Scheduled { worker: Size, event: Event }
 
 spec fn Event.fits(self, job: Job) -> Bool {
   match self {
@@ -39,19 +38,18 @@ type Simulation {
   coordinator: Coordinator,
   workers: List<Worker>,
   network: Network,
-  agenda: Heap<Scheduled> = Heap(),
-  scheduled_count: Int = 0,
+  agenda: Agenda<Scheduled> = Agenda(),
   now: Duration = 0s,
 }
   claim every worker in @workers { worker.fits(@coordinator.round.job) }
-  claim every item in @agenda.items() { item.event.fits(@coordinator.round.job) }
+  claim every item in @agenda.added { item.event.fits(@coordinator.round.job) }
   claim @coordinator.roster.exempts_just(@conditions.exempt)
   // Whatever is lost or overtaken, no order reaches a worker that can't get at its rows.
   claim @workers.size == @coordinator.roster.members.size
   claim every worker, member in @coordinator.roster.members {
     every piece in member.stored { @workers[worker].has_rows(piece) }
   }
-  claim every item in @agenda.items() {
+  claim every item in @agenda.added {
     item.worker < @workers.size and item.event.suits(@workers[item.worker])
   }
 
@@ -113,10 +111,9 @@ fn Simulation.is_over(self) -> Bool {
 fn Simulation.step(edit self) {
   claim @coordinator.round.job == old @coordinator.round.job
 
-  if @agenda.peek() is some(next) and next.time < @coordinator.next_poll {
-    item = @agenda.pop(is_sooner) else panic("the agenda isn't empty")
-    @now = item.time
-    @handle(item.worker, item.event)
+  if @agenda.pop_before(@coordinator.next_poll) is some(due) {
+    @now = due.time
+    @handle(due.item.worker, due.item.event)
   } else {
     @now = @coordinator.next_poll
     for worker, request in @coordinator.poll(@now) { @send(worker, :request(request)) }
@@ -163,11 +160,7 @@ fn Simulation.schedule(edit self, delay: Duration, worker: Size, event: Event) {
   proved require event.fits(@coordinator.round.job)
   claim identical(@coordinator, old @coordinator) and identical(@workers, old @workers)
 
-  @agenda.push(
-    Scheduled { time: @now + delay, sequence: @scheduled_count, worker, event },
-    is_sooner,
-  )
-  @scheduled_count += 1
+  @agenda.add(@now + delay, Scheduled { worker, event })
 }
 
 // How long each finished round took, from the end of the one before.

@@ -1,3 +1,4 @@
+import ./agenda { Due }
 import ./conditions { Departure, Departures }
 import ./coordinator { Note }
 import ./matrix_text
@@ -134,9 +135,14 @@ test "as workers seem to come and go, an exempt one stands in only when no other
   expect 0 < to_exempt < to_anyone  // Both cases came up.
 }
 
+fn soonest(events: [Due<Scheduled>]) -> Due<Scheduled>? {
+  events.min_by(due => (due.time, due.sequence))
+}
+
 // What should happen next, or none if that's a poll.
-fn Simulation.due(self) -> Scheduled? {
-  first = try @agenda.unordered().min_by(item => (item.time, item.sequence))
+fn Simulation.due(self) -> Due<Scheduled>? {
+  firsts = [soonest(@agenda.heap.unordered()), soonest(@agenda.open_page)].filter_map(due => due)
+  first = try soonest(firsts + @agenda.later_pages.filter_map((_, page) => soonest(page)))
   if first.time < @coordinator.next_poll { first } else { none }
 }
 
@@ -189,8 +195,8 @@ fn refereed_run(combinations: [[Weight; 3]], rounds: Size, seed: Int) -> Outcome
   var simulation = Simulation(job, Conditions { ..calm(seed), faults, slow: 40 })
   var referee = Referee { weights }
   while not simulation.is_over() {
-    if simulation.due() is some(due) and due.event is :reply(:answer(answer)) {
-      referee.see(due.time, due.worker, answer)
+    if simulation.due() is some(due) and due.item.event is :reply(:answer(answer)) {
+      referee.see(due.time, due.item.worker, answer)
     }
 
     before = simulation.now
@@ -247,8 +253,8 @@ fn Foreman.is_wanted(self, task: Task) -> Bool {
   task.round == @round and not is_told and not @done.has(work)
 }
 
-fn Foreman.see(edit self, due: Scheduled, scheduled_count: Int) {
-  match due.event {
+fn Foreman.see(edit self, due: Due<Scheduled>, scheduled_count: Int) {
+  match due.item.event {
     :reply(:holding(_)) => {}
     :reply(:answer(answer)) => {
       _ = @settled_at.get_or_insert(@work(answer.round, answer.piece), scheduled_count)
@@ -299,12 +305,12 @@ test "whatever the network does, each worker does just the work that it can't kn
   var foremen = List.filled(9, Foreman { job })
   while not simulation.is_over() {
     if simulation.due() is some(due) {
-      if due.event is :reply(_) {
-        for edit foreman in foremen { foreman.see(due, simulation.scheduled_count) }
+      if due.item.event is :reply(_) {
+        for edit foreman in foremen { foreman.see(due, simulation.agenda.added_count) }
       } else if not simulation.conditions.has_left(
-        due.worker, simulation.coordinator.round.number,
+        due.item.worker, simulation.coordinator.round.number,
       ) {
-        foremen[due.worker].see(due, simulation.scheduled_count)
+        foremen[due.item.worker].see(due, simulation.agenda.added_count)
       }
     }
 
@@ -348,7 +354,7 @@ fn gets_through(loss: Percent, seed: Int) -> Bool {
   var last_reply = 0s
   while not simulation.is_over() {
     expect simulation.now - last_reply <= 50ms * 1000
-    if simulation.due() is some(due) and due.event is :reply(_) { last_reply = due.time }
+    if simulation.due() is some(due) and due.item.event is :reply(_) { last_reply = due.time }
     simulation.step()
   }
 
