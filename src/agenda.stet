@@ -71,6 +71,11 @@ pub fn Agenda.pop_before(edit self, limit: Duration) -> Due<T>? {
   if @heap.peek() is some(top) and top.time < limit { @heap.pop(is_sooner) } else { none }
 }
 
+// An item that's about this many turns away, if the agenda is long enough to know of one.
+pub fn Agenda.upcoming(self, turns: Size) -> read T? {
+  @open_page.get(@open_page.size - turns)?.item
+}
+
 fn Agenda.turn_page(edit self) {
   number = @page_numbers.pop((a, b) => a < b) else panic("there's a later page")
   var page = @later_pages.swap_remove(number) else panic("each number has a page")

@@ -112,11 +112,39 @@ fn Simulation.step(edit self) {
   claim @coordinator.round.job == old @coordinator.round.job
 
   if @agenda.pop_before(@coordinator.next_poll) is some(due) {
+    @prefetch()
     @now = due.time
     @handle(due.item.worker, due.item.event)
   } else {
     @now = @coordinator.next_poll
     for worker, request in @coordinator.poll(@now) { @send(worker, :request(request)) }
+  }
+}
+
+// Thousands of workers don't fit in the processor's cache, and events come to them in no order. So
+// this starts to load what later events will need: first the records, and then their lists.
+fn Simulation.prefetch(self) {
+  members = @coordinator.roster.members
+  if @agenda.upcoming(16) is some(far) {
+    match far.event {
+      :request(request) => {
+        @workers.prefetch(far.worker)
+        request.orders.prefetch(0)
+      }
+      :reply(reply) => {
+        members.prefetch(far.worker)
+        if reply is :holding(pieces) { pieces.prefetch(0) }
+      }
+      :work_done(_) => @workers.prefetch(far.worker)
+    }
+  }
+
+  if @agenda.upcoming(8) is some(near) {
+    if near.event is :reply(_) {
+      members[near.worker].stored.prefetch(0)
+    } else {
+      @workers[near.worker].prefetch()
+    }
   }
 }
 
@@ -126,18 +154,17 @@ fn Simulation.handle(edit self, worker: Size, event: Event) {
   claim @coordinator.round.job == old @coordinator.round.job
 
   // What a worker sent before it left still arrives.
-  if event is not :reply(_) and @conditions.has_left(worker, @coordinator.round.number) { return }
+  if event is :reply(reply) { return @coordinator.receive(@now, worker, reply) }
+  if @conditions.has_left(worker, @coordinator.round.number) { return }
 
   was_doing = @workers[worker].task()
-  match event {
-    :reply(reply) => @coordinator.receive(@now, worker, reply)
-    :request(request) => for reply in @workers[worker].receive(request) {
-      @send(worker, :reply(reply))
-    }
-    // If it's doing something else, it dropped this task when a later round began.
-    :work_done(task) => if was_doing == task {
-      @send(worker, :reply(:answer(@workers[worker].finish_task())))
-    }
+  if event is :request(request) {
+    for reply in @workers[worker].receive(request) { @send(worker, :reply(reply)) }
+  }
+
+  // If it's doing something else, it dropped this task when a later round began.
+  if event is :work_done(task) and was_doing == task {
+    @send(worker, :reply(:answer(@workers[worker].finish_task())))
   }
 
   if @workers[worker].task() is some(task) and was_doing != task {

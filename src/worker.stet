@@ -6,12 +6,14 @@ import ./messages { Answer, Reply, Request }
 
 pub type Worker {
   stored: Map<Size, Frozen<Matrix>> = Map(),
+  holding: List<Size> = [],  // The keys of `stored`, since a Map can't be prefetched.
   round: Size = 0,
   input: Frozen<Matrix>? = none,
   queue: List<Size> = [],      // Pieces to multiply in this round. It's working on the first.
   answers: List<Answer> = [],  // This round's, kept in case a reply is lost.
   settled: Set<Size> = Set(),  // This round's, kept in case a late request still asks for one.
 }
+  claim every piece: Size { @holding.has(piece) == @stored.has(piece) }
   claim every answer in @answers { answer.round == @round }
   // Nothing that it has been told is settled is still waiting its turn.
   claim every piece in @queue { piece == @queue[0] or not @settled.has(piece) }
@@ -55,6 +57,12 @@ pub fn Worker.new() -> Worker {
 
 // What the worker is busy with. Whoever runs it calls `finish_task` when that has had its time.
 pub fn Worker.task(self) -> Task? { Task { round: @round, piece: try @queue.first() } }
+
+// Starts to load the lists that every request needs into the processor's cache.
+pub fn Worker.prefetch(self) {
+  @holding.prefetch(0)
+  @queue.prefetch(0)
+}
 
 pub fn Worker.receive(edit self, request: Request) -> List<Reply> {
   proved require @can_work_on(request)
@@ -101,7 +109,10 @@ pub fn Worker.receive(edit self, request: Request) -> List<Reply> {
   for done, order in request.orders {
     invariant every i in 0..done { @has_rows(request.orders[i].piece) }
 
-    if order.rows is some(rows) { @stored[order.piece] = rows }
+    if order.rows is some(rows) {
+      if not @stored.has(order.piece) { @holding.push(order.piece) }
+      @stored[order.piece] = rows
+    }
   }
 
   // Once a later round has begun, nobody wants the rest of this one.
@@ -112,7 +123,7 @@ pub fn Worker.receive(edit self, request: Request) -> List<Reply> {
     @settled.clear()
   }
 
-  var replies: List<Reply> = [:holding(@stored.keys())]
+  var replies: List<Reply> = [:holding(@holding)]
   if request.round < @round { return replies }
 
   @input = request.input
