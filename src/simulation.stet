@@ -117,7 +117,8 @@ fn Simulation.step(edit self) {
     @handle(due.item.worker, due.item.event)
   } else {
     @now = @coordinator.next_poll
-    for worker, request in @coordinator.poll(@now) { @send(worker, :request(request)) }
+    requests = @coordinator.poll(@now)
+    for worker, request in take requests { @send(worker, :request(request)) }
   }
 }
 
@@ -159,7 +160,8 @@ fn Simulation.handle(edit self, worker: Size, event: Event) {
 
   was_doing = @workers[worker].task()
   if event is :request(request) {
-    for reply in @workers[worker].receive(request) { @send(worker, :reply(reply)) }
+    replies = @workers[worker].receive(request)
+    for reply in take replies { @send(worker, :reply(reply)) }
   }
 
   // If it's doing something else, it dropped this task when a later round began.
@@ -174,15 +176,19 @@ fn Simulation.handle(edit self, worker: Size, event: Event) {
   }
 }
 
-fn Simulation.send(edit self, worker: Size, message: Event) {
+fn Simulation.send(edit self, worker: Size, take message: Event) {
   proved require worker < @workers.size and message.suits(@workers[worker])
   proved require message.fits(@coordinator.round.job)
   claim identical(@coordinator, old @coordinator) and identical(@workers, old @workers)
 
-  for delay in @network.carry() { @schedule(delay, worker, message) }
+  // The last to be scheduled needs no copy.
+  var delays = @network.carry()
+  last_delay = delays.pop() else return
+  for delay in delays { @schedule(delay, worker, message) }
+  @schedule(last_delay, worker, message)
 }
 
-fn Simulation.schedule(edit self, delay: Duration, worker: Size, event: Event) {
+fn Simulation.schedule(edit self, delay: Duration, worker: Size, take event: Event) {
   proved require worker < @workers.size and event.suits(@workers[worker])
   proved require event.fits(@coordinator.round.job)
   claim identical(@coordinator, old @coordinator) and identical(@workers, old @workers)
