@@ -135,6 +135,10 @@ pub fn Worker.receive(edit self, request: Request) -> List<Reply> {
   // The queue but for its first piece. Most workers have no more, and then this takes no memory.
   var waiting = Set.of(@queue[min(1, @queue.size)..])
   for done, order in request.orders {
+    invariant every piece: Size {
+      @queue.has(piece) == (@queue.first() == piece or waiting.has(piece))
+    }
+
     invariant every earlier in request.orders[..done] {
       @queue.has(earlier.piece)
         or has_answer(replies, @round, earlier.piece)
