@@ -311,6 +311,21 @@ test "a slow worker takes a multiple of its measured time" with scenarios {
   })
 }
 
+const slowest_first: [u8] = embed "../test/expected/slowest_first.txt"
+
+test "a hundred blocks are recovered from extra pieces alone" with scenarios {
+  var column = List.filled_by(200, row => "{row + 1}")
+  column[6] = "-18446744073709551617"
+  column[99] = "10000000000000000000000000000000000000007"
+  column[150] = "0"
+  with_speeds(List.filled_by(200, worker => "{11990 - 10 * worker}").join(" "), () => {
+    write_file("column", column.join("\n"))
+    write_file("factor", "-3\n")
+    expect run_command("column factor --speeds speeds.txt {perfect_network}")
+      == CommandResult { stdout: slowest_first.utf8_lossy() }
+  })
+}
+
 const long_round: [u8] = embed "../test/expected/long_round.txt"
 
 test "a long round on 2,000 workers ends with the quickest of them" with scenarios {
