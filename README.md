@@ -171,7 +171,7 @@ redundant answer agrees with the others.
 ## Where things are
 - The nodes' rules are in src/coordinator.stet and src/worker.stet, and use no clock or network of
   their own. The coordinator keeps a `Round` of answers and a `Roster` of workers.
-- src/scheme.stet and src/job.stet make the pieces, and src/decoder.stet solves for the blocks.
+- src/scheme.stet and src/job.stet make the pieces, and src/elimination.stet solves for the blocks.
 - src/simulation.stet runs the nodes, under the faults in src/network.stet and src/conditions.stet.
 - src/speeds.stet holds the measured speeds. src/comparison.stet runs both schemes, and
   src/sweep.stet does that at each block count.

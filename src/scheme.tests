@@ -1,4 +1,4 @@
-import ./decoder { Decoder }
+import ./elimination { Elimination }
 import ./equation { Equation }
 import ./samples
 
@@ -9,7 +9,7 @@ test "any 6 of 12 combined pieces are enough" {
   weights = Scheme.combined.weights(12, 6)
   for chosen in 0..1 << 12 {
     if chosen.count_ones() != 6 { continue }
-    var decoder = Decoder(6, 0, 0)
+    var decoder = Elimination(6, 0, 0)
     for worker, row in weights.rows {
       if (chosen >> worker) & 1 == 1 {
         _ = decoder.add(Equation { weights: row, values: Matrix(0, []) })

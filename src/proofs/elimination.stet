@@ -1,6 +1,6 @@
 // Why a block that has no pivot isn't determined: its value can be changed, and the blocks that
 // have pivots can make up for it.
-part of decoder
+part of elimination
 
 // The product of each pivot's own weight, among the first `count` blocks other than `skipped`.
 spec fn pivot_product(pivots: [Equation?], count: Int, skipped: Int) -> Int {
@@ -17,12 +17,12 @@ spec fn pivot_product(pivots: [Equation?], count: Int, skipped: Int) -> Int {
   }
 }
 
-proof fn pivot_product_is_not_zero(decoder: Decoder, count: Int, skipped: Int) {
-  require count <= decoder.pivots.size
+proof fn pivot_product_is_not_zero(elimination: Elimination, count: Int, skipped: Int) {
+  require count <= elimination.pivots.size
   decreases count
-  claim pivot_product(decoder.pivots, count, skipped) != 0
+  claim pivot_product(elimination.pivots, count, skipped) != 0
 
-  if count > 0 { pivot_product_is_not_zero(decoder, count - 1, skipped) }
+  if count > 0 { pivot_product_is_not_zero(elimination, count - 1, skipped) }
 }
 
 proof fn pivot_product_splits(pivots: [Equation?], count: Int, block: Int, open: Int) {
@@ -59,14 +59,16 @@ spec fn rival(pivots: [Equation?], guess: Guess, open: Int) -> Guess {
   Guess { ..guess, values }
 }
 
-proof fn rival_is_allowed(decoder: Decoder, guess: Guess, open: Int) {
-  require 0 <= open < decoder.pivots.size, decoder.pivots[open] is none, decoder.allows(guess)
-  claim decoder.allows(rival(decoder.pivots, guess, open))
-  claim rival(decoder.pivots, guess, open).at(open) != guess.at(open)
+proof fn rival_is_allowed(elimination: Elimination, guess: Guess, open: Int) {
+  require 0 <= open < elimination.pivots.size,
+    elimination.pivots[open] is none,
+    elimination.allows(guess)
+  claim elimination.allows(rival(elimination.pivots, guess, open))
+  claim rival(elimination.pivots, guess, open).at(open) != guess.at(open)
 
-  pivots = decoder.pivots
+  pivots = elimination.pivots
   other = rival(pivots, guess, open)
-  pivot_product_is_not_zero(decoder, pivots.size, open)
+  pivot_product_is_not_zero(elimination, pivots.size, open)
   prove every block in 0..pivots.size {
     if pivots[block] is some(pivot) { pivot.allows(other) }
   } by {
@@ -78,17 +80,22 @@ proof fn rival_is_allowed(decoder: Decoder, guess: Guess, open: Int) {
 }
 
 // An equation that involves the open block, and none that has a pivot, can't allow both guesses.
-proof fn rival_is_told_apart(decoder: Decoder, guess: Guess, open: Int, equation: Equation) {
-  require 0 <= open < decoder.pivots.size, equation.weights.size == decoder.pivots.size
+proof fn rival_is_told_apart(
+  elimination: Elimination,
+  guess: Guess,
+  open: Int,
+  equation: Equation,
+) {
+  require 0 <= open < elimination.pivots.size, equation.weights.size == elimination.pivots.size
   require entry(equation.weights, open) != 0
-  require every block in 0..decoder.pivots.size {
-    if decoder.pivots[block] is not none { entry(equation.weights, block) == 0 }
+  require every block in 0..elimination.pivots.size {
+    if elimination.pivots[block] is not none { entry(equation.weights, block) == 0 }
   }
 
-  claim not (equation.allows(guess) and equation.allows(rival(decoder.pivots, guess, open)))
+  claim not (equation.allows(guess) and equation.allows(rival(elimination.pivots, guess, open)))
 
-  pivot_product_is_not_zero(decoder, decoder.pivots.size, open)
-  weighs_two_changes(equation.weights, guess, rival(decoder.pivots, guess, open), open, -1)
+  pivot_product_is_not_zero(elimination, elimination.pivots.size, open)
+  weighs_two_changes(equation.weights, guess, rival(elimination.pivots, guess, open), open, -1)
 }
 
 proof fn weighs_two_changes(weights: [Number], before: Guess, after: Guess, a: Int, b: Int) {

@@ -1,13 +1,17 @@
 // Solves for the product's blocks as equations arrive, by Gauss-Jordan elimination in whole
 // numbers.
-part proofs/decoder
+part proofs/elimination
 
 import ./equation { Equation, Guess, weighed }
 import ./matrix { Matrix, entry }
 import ./number { Number }
 
 // `pivots[block]` is the equation that solves for that block, once there is one.
-pub type Decoder { pub readonly height: Size, pub readonly width: Size, pivots: List<Equation?> }
+pub type Elimination {
+  pub readonly height: Size,
+  pub readonly width: Size,
+  pivots: List<Equation?>,
+}
   claim is_reduced(@pivots, @height, @width)
 
 // Each equation involves its own block, and no other block that has an equation.
@@ -28,29 +32,29 @@ spec fn all_allow(pivots: [Equation?], guess: Guess) -> Bool {
 }
 
 // Whether this guess is still possible, given the equations that have been added.
-pub spec fn Decoder.allows(self, guess: Guess) -> Bool { all_allow(@pivots, guess) }
+pub spec fn Elimination.allows(self, guess: Guess) -> Bool { all_allow(@pivots, guess) }
 
 // How many of the equations were new information.
-pub spec fn Decoder.rank(self) -> Int { @pivots.count(pivot => pivot is not none) }
+pub spec fn Elimination.rank(self) -> Int { @pivots.count(pivot => pivot is not none) }
 
-pub fn Decoder.new(blocks: Size, height: Size, width: Size) -> Decoder {
+pub fn Elimination.new(blocks: Size, height: Size, width: Size) -> Elimination {
   claim result.block_count() == blocks and result.height == height and result.width == width
   claim every guess: Guess { result.allows(guess) }
   claim result.is_complete() == (blocks == 0) and result.rank() == 0
 
-  Decoder { height, width, pivots: List.filled_by(blocks, _ => none) }
+  Elimination { height, width, pivots: List.filled_by(blocks, _ => none) }
 }
 
-pub fn Decoder.block_count(self) -> Size { @pivots.size }
+pub fn Elimination.block_count(self) -> Size { @pivots.size }
 
-pub fn Decoder.is_complete(self) -> Bool {
+pub fn Elimination.is_complete(self) -> Bool {
   claim result == (@rank() == @block_count())
 
   @pivots.all(pivot => pivot is not none)
 }
 
 // Returns true if the equation is new information. Panics if it contradicts the others.
-pub fn Decoder.add(edit self, take equation: Equation) -> Bool {
+pub fn Elimination.add(edit self, take equation: Equation) -> Bool {
   require equation.has_shape(@block_count(), @height, @width)
   claim @block_count() == old @block_count() and @height == old @height and @width == old @width
 
@@ -93,7 +97,7 @@ pub fn Decoder.add(edit self, take equation: Equation) -> Bool {
 }
 
 // What's left of an equation after every block that has a pivot is eliminated from it.
-fn Decoder.remainder(self, equation: Equation) -> Equation {
+fn Elimination.remainder(self, equation: Equation) -> Equation {
   require equation.has_shape(@block_count(), @height, @width)
   claim result.has_shape(@block_count(), @height, @width)
   claim every block in 0..@pivots.size {
@@ -146,7 +150,7 @@ fn insert_pivot(
 }
 
 // Returns the blocks, or none if the equations leave any of them open.
-pub fn Decoder.solution(self) -> List<Matrix>? {
+pub fn Elimination.solution(self) -> List<Matrix>? {
   claim (result is not none) == @is_complete()
   claim if result is some(blocks) {
     blocks.size == @block_count() and every block in blocks { block.has_shape(@height, @width) }
@@ -163,7 +167,7 @@ pub fn Decoder.solution(self) -> List<Matrix>? {
   List.filled_by(@block_count(), block => @solved_block(block))
 }
 
-fn Decoder.solved_block(self, block: Size) -> Matrix {
+fn Elimination.solved_block(self, block: Size) -> Matrix {
   require block < @block_count(), @is_complete()
   claim result.has_shape(@height, @width)
   claim every guess: Guess {
@@ -172,7 +176,7 @@ fn Decoder.solved_block(self, block: Size) -> Matrix {
     }
   }
 
-  pivot = @pivots[block] else panic("a complete decoder has every pivot")
+  pivot = @pivots[block] else panic("a complete elimination has every pivot")
   prove every guess: Guess {
     weighed(pivot.weights, guess) == entry(pivot.weights, block) * guess.at(block)
   } by {
@@ -182,17 +186,17 @@ fn Decoder.solved_block(self, block: Size) -> Matrix {
   pivot.values.divided(pivot.weights[block])
 }
 
-// The decoder never waits for an equation that it doesn't need: until it's complete, whatever the
+// Elimination never waits for an equation that it doesn't need: until it's complete, whatever the
 // blocks really are, some different blocks fit the equations too.
-pub proof fn incomplete_is_ambiguous(decoder: Decoder, guess: Guess) {
-  require not decoder.is_complete(), decoder.allows(guess)
+pub proof fn incomplete_is_ambiguous(elimination: Elimination, guess: Guess) {
+  require not elimination.is_complete(), elimination.allows(guess)
   claim any other: Guess {
     other.shares_position(guess)
-      and decoder.allows(other)
-      and any block in 0..decoder.block_count() { other.at(block) != guess.at(block) }
+      and elimination.allows(other)
+      and any block in 0..elimination.block_count() { other.at(block) != guess.at(block) }
   }
 
-  if decoder.pivots.find_where(pivot => pivot is none) is some(open) {
-    rival_is_allowed(decoder, guess, open)
+  if elimination.pivots.find_where(pivot => pivot is none) is some(open) {
+    rival_is_allowed(elimination, guess, open)
   }
 }

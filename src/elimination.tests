@@ -15,34 +15,34 @@ test "it counts the independent equations, and solves as soon as there are enoug
   cells: Cells,
 ) {
   blocks = samples.filled(3, 2, cells)
-  var decoder = Decoder(3, 1, 2), added = List<List<Int>>(), counted = 0
+  var elimination = Elimination(3, 1, 2), added = List<List<Int>>(), counted = 0
   for row in weight_rows {
     weights = row.map(weight => Int(weight))
     added.push(weights)
-    if decoder.add(true_equation(weights, blocks)) { counted += 1 }
+    if elimination.add(true_equation(weights, blocks)) { counted += 1 }
     expect counted == samples.plain_rank(added, 3)
 
-    solved = decoder.solution().map(found => found.flat_map(block => block.rows))
+    solved = elimination.solution().map(found => found.flat_map(block => block.rows))
     expect solved == if counted == 3 { blocks.rows } else { none }
   }
 }
 
 test "as many equations as blocks aren't enough if one follows from the others" {
   blocks = samples.of("5\n-7\n11")
-  var decoder = Decoder(3, 1, 1)
-  expect decoder.add(true_equation([2, 3, 0], blocks))
-  expect decoder.add(true_equation([0, 3, 5], blocks))
-  expect not decoder.add(true_equation([4, 3, -5], blocks))
-  expect decoder.solution() is none
-  expect decoder.add(true_equation([0, 0, 7], blocks))
-  expect decoder.solution().map(found => found.flat_map(block => block.rows)) == blocks.rows
+  var elimination = Elimination(3, 1, 1)
+  expect elimination.add(true_equation([2, 3, 0], blocks))
+  expect elimination.add(true_equation([0, 3, 5], blocks))
+  expect not elimination.add(true_equation([4, 3, -5], blocks))
+  expect elimination.solution() is none
+  expect elimination.add(true_equation([0, 0, 7], blocks))
+  expect elimination.solution().map(found => found.flat_map(block => block.rows)) == blocks.rows
 }
 
 test "equations that a float couldn't tell apart are still independent" {
   blocks = samples.of("3\n-4")
   huge = 1 << 62
-  var decoder = Decoder(2, 1, 1)
-  expect decoder.add(true_equation([huge, huge + 1], blocks))
-  expect decoder.add(true_equation([huge + 1, huge + 2], blocks))
-  expect decoder.solution().map(found => found.flat_map(block => block.rows)) == blocks.rows
+  var elimination = Elimination(2, 1, 1)
+  expect elimination.add(true_equation([huge, huge + 1], blocks))
+  expect elimination.add(true_equation([huge + 1, huge + 2], blocks))
+  expect elimination.solution().map(found => found.flat_map(block => block.rows)) == blocks.rows
 }
