@@ -100,6 +100,20 @@ pub fn Number.exact_quotient(self, divisor: Number) -> Number? {
   if division.remainder.is_zero() { from_big(division.quotient) } else { none }
 }
 
+// The remainder, which is never negative.
+pub fn Number.floor_mod(self, divisor: Int) -> Int {
+  require divisor > 0
+  claim result == @value().floor_mod(divisor)
+
+  match self {
+    :small(n) => n.floor_mod(divisor)
+    :large(n) => {
+      division = n.div_rem_floor(Integer.from_int(divisor)) else panic("the divisor isn't 0")
+      division.remainder.to_int() else panic("it's less than the divisor")
+    }
+  }
+}
+
 // The greatest common divisor, which is never negative.
 pub fn Number.gcd(self, other: Number) -> Number {
   from_big(@to_big().magnitude.gcd(other.to_big().magnitude).to_integer())
