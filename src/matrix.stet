@@ -65,7 +65,7 @@ pub fn Matrix.weighted_sum(self, weights: [Number], first: Size) -> List<Number>
   total
 }
 
-fn add_multiple(edit total: [Number], factor: Number, row: [Number]) {
+pub fn add_multiple(edit total: [Number], factor: Number, row: [Number]) {
   require total.size == row.size
   claim every i in 0..row.size {
     total[i].value() == (old total)[i].value() + factor.value() * row[i].value()

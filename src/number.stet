@@ -54,6 +54,14 @@ pub fn Number.is_zero(self) -> Bool {
   }
 }
 
+// How many bits it takes, without its sign.
+pub fn Number.bit_length(self) -> Int {
+  match self {
+    :small(n) => 64 - u64(i128(n).abs()).leading_zeros()
+    :large(n) => n.magnitude.bit_length()
+  }
+}
+
 pub fn Number.times(self, other: Number) -> Number {
   claim result.value() == @value() * other.value()
 

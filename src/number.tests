@@ -29,3 +29,6 @@ expect Number.parse(each("", "-", "1.5", "1e3", "1,000", "0x10", "--1")) is none
 expect read("+0007") == Number(7)
 expect Number(-12).gcd(Number(18)) == Number(6)
 expect Number(0).gcd(Number(Int.min_value())) == read("9223372036854775808")
+
+expect ["0", "-1", "255", "-18446744073709551616"].map(text => read(text).bit_length())
+  == [0, 1, 8, 65]
