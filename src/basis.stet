@@ -4,7 +4,7 @@
 // Each equation *ties* one block to those that are still *open*. An open block can be *moved*: its
 // value is changed, and the tied blocks make up for that, so that every equation still holds. A
 // further equation is new information if some move would break it.
-import ./equation { Equation }
+import ./equation { Equation, Guess }
 import ./modular { Residue }
 import ./number { Number }
 
@@ -19,9 +19,15 @@ pub type Basis {
   ties: List<List<Residue>?>,
 }
 
+pub spec fn Basis.allows(self, guess: Guess) -> Bool {
+  every equation in @equations { equation.allows(guess) }
+}
+
 pub fn Basis.new(blocks: Size) -> Basis { Basis { ties: List.filled_by(blocks, _ => none) } }
 
 pub fn Basis.block_count(self) -> Size { @ties.size }
+
+pub fn Basis.is_complete(self) -> Bool { @equations.size == @block_count() }
 
 // Returns false, and changes nothing, if the equation follows from the others modulo the prime.
 // Very rarely, such an equation is new information all the same.

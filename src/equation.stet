@@ -29,6 +29,9 @@ pub spec fn Equation.allows(self, guess: Guess) -> Bool {
   weighed(@weights, guess) == @values.at(guess.row, guess.column)
 }
 
+// Whether these weights involve more than one block.
+pub fn is_sum(weights: [Number]) -> Bool { weights.count(weight => not weight.is_zero()) > 1 }
+
 pub fn Equation.has_shape(self, blocks: Int, height: Int, width: Int) -> Bool {
   @weights.size == blocks and @values.has_shape(height, width)
 }

@@ -4,7 +4,7 @@
 // they don't come out even, the short blocks end with a row of zeros. No block is all padding.
 part proofs/job
 
-import ./equation { Guess, weighed }
+import ./equation { Guess, is_sum, weighed }
 import ./matrix { Matrix, entry, product_at }
 import ./number { Number }
 
@@ -16,6 +16,7 @@ pub type Job {
   pub readonly pieces: List<Frozen<Matrix>>,
   pub readonly originals: List<Size>,  // For each piece, the first that has the same weights.
   pub readonly block_height: Size,
+  pub readonly sum_count: Size,  // How many pieces are made from more than one block.
 }
   claim 1 <= @weights.width <= @matrix.height() <= @block_height * @weights.width
   claim every input in @inputs { input.height() == @matrix.width }
@@ -91,7 +92,8 @@ pub fn Job.new(
 
   block_height = matrix.height().ceil_div(weights.width)
   pieces = weights.rows.map(row => Frozen.of(mix(matrix, row, block_height)))
-  Job { matrix, inputs, originals: originals_of(weights), weights, pieces, block_height }
+  sum_count = weights.rows.count(row => is_sum(row))
+  Job { matrix, inputs, originals: originals_of(weights), weights, pieces, block_height, sum_count }
 }
 
 fn originals_of(weights: Matrix) -> List<Size> {

@@ -2,6 +2,7 @@
 // takes those away, and goes on to the next. So no number is ever much longer than the answer.
 import parallel
 import ./basis { Basis }
+import ./equation { is_sum }
 import ./matrix { Matrix }
 import ./modular { Residue, prime }
 import ./number { Number }
@@ -14,8 +15,7 @@ pub fn solve(basis: Basis, height: Size, width: Size) -> List<Matrix>? {
   require basis.equations.all(equation => equation.has_shape(basis.block_count(), height, width))
 
   // Each digit takes a pass over all the rest. Elimination's passes depend only on the equations.
-  sums =
-    basis.equations.count(equation => equation.weights.count(weight => not weight.is_zero()) > 1)
+  sums = basis.equations.count(equation => is_sum(equation.weights))
   most_digits = 3 + sums * sums / 12
 
   // A layer has the same row of every block.

@@ -1,5 +1,5 @@
 // One round as the coordinator sees it: the answers so far, and whether they give the product.
-import ./elimination { Elimination }
+import ./decoder { Decoder }
 import ./equation { Equation, Guess, weighed }
 import ./job { Job }
 import ./matrix { Matrix }
@@ -17,7 +17,7 @@ pub type Round {
   pub readonly answers: List<Answer>,  // The first for each piece.
   is_answered: List<Bool>,             // For each piece.
   settled: List<Bool>,                 // For each piece that's an original.
-  decoder: Elimination,
+  decoder: Decoder,
 }
   claim @number < @job.inputs.size
   claim every answer in @answers { answer.round == @number and answer.fits(@job) }
@@ -93,7 +93,7 @@ pub fn Round.new(take job: Frozen<Job>, number: Size) -> Round {
   claim result.job == job and result.number == number and result.answers.is_empty()
   claim not result.is_complete() and result.rank() == 0
 
-  decoder = Elimination(job.block_count(), job.block_height, job.inputs[number].width)
+  decoder = Decoder(job.block_count(), job.block_height, job.inputs[number].width, job.sum_count)
   nothing = List.filled(job.pieces.size, false)
   Round { job, number, answers: [], is_answered: nothing, settled: nothing, decoder }
 }
@@ -179,7 +179,7 @@ pub fn Round.product(self) -> Matrix? {
     prove every row in 0..@job.block_height {
       every column in 0..@job.inputs[@number].width { not @is_determined(row, column) }
     } by {
-      elimination.incomplete_is_ambiguous(@decoder, @job.truth(@number, row, column))
+      decoder.incomplete_is_ambiguous(@decoder, @job.truth(@number, row, column))
     }
 
     return none
