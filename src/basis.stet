@@ -4,8 +4,11 @@
 // Each equation *ties* one block to those that are still *open*. An open block can be *moved*: its
 // value is changed, and the tied blocks make up for that, so that every equation still holds. A
 // further equation is new information if some move would break it.
-import ./equation { Equation, Guess }
-import ./modular { Residue }
+part proofs/basis
+
+import ./equation { Equation, Guess, weighed }
+import ./matrix { entry }
+import ./modular { Residue, is_residue }
 import ./number { Number }
 
 // How far some blocks change, modulo the prime. The rest stay as they are.
@@ -17,13 +20,30 @@ pub type Basis {
   pub readonly levers: List<Move> = [],
   // For each tied block, how far it goes when each open block moves by 1.
   ties: List<List<Residue>?>,
+  exact: ProofOnly<Exact>,
 }
+  claim every equation in @equations { equation.weights.size == @ties.size }
+  claim @equations.size == @ties.count(tie => tie is not none)
+  claim are_moves(@exact.moves, @equations, @ties)
+  claim are_tied(@equations, @ties)
+  claim are_residues(@ties, @exact.moves)
+  claim @exact.levers.size == @equations.size
+  claim every at in 0..@equations.size {
+    every other in 0..=at {
+      (weighed(@equations[other].weights, @exact.levers[at]) == 0) == (other < at)
+    }
+  }
 
 pub spec fn Basis.allows(self, guess: Guess) -> Bool {
   every equation in @equations { equation.allows(guess) }
 }
 
-pub fn Basis.new(blocks: Size) -> Basis { Basis { ties: List.filled_by(blocks, _ => none) } }
+pub fn Basis.new(blocks: Size) -> Basis {
+  claim result.block_count() == blocks and result.equations.is_empty()
+
+  spec moves = range_list(0, blocks).map(moved => first_move(blocks, moved))
+  Basis { ties: List.filled_by(blocks, _ => none), exact: proof_only(Exact { moves, levers: [] }) }
+}
 
 pub fn Basis.block_count(self) -> Size { @ties.size }
 
@@ -33,23 +53,113 @@ pub fn Basis.is_complete(self) -> Bool { @equations.size == @block_count() }
 // Very rarely, such an equation is new information all the same.
 pub fn Basis.try_add(edit self, equation: Equation) -> Bool {
   require equation.weights.size == @block_count()
+  claim @block_count() == old @block_count()
+  claim if result { @equations == old @equations + [equation] } else { identical(self, old self) }
 
-  effects = effects_on(equation.weights, @ties)
+  // It takes an equation only if that rules out something that was still possible.
+  claim every guess: Guess {
+    if result and (old self).allows(guess) {
+      any other: Guess {
+        other.shares_position(guess) and (old self).allows(other) and not equation.allows(other)
+      }
+    }
+  }
+
+  effects = @effects_on(equation.weights)
   block = effects.find_where(effect => effect != 0) else return false
   inverse = modular.inverse(effects[block]) else return false
 
+  spec lever = @exact.moves[block]
+  prove weighed(equation.weights, lever) != 0
+  prove every guess: Guess {
+    if @allows(guess) {
+      any other: Guess {
+        other.shares_position(guess) and @allows(other) and not equation.allows(other)
+      }
+    }
+  } by {
+    changed_is_allowed(self, guess, lever)
+    weighs_mixed(equation.weights, 1, guess, 1, lever)
+  }
+
+  proof modular.residues_multiply(
+    inverse,
+    inverse,
+    effects[block],
+    weighed(equation.weights, lever),
+  )
+  prove is_residue(1, Int(inverse) * weighed(equation.weights, lever))
+
+  // Each move gains as much of this block's as cancels its effect.
+  shares = modular.scaled(effects, modular.negated(inverse))
+  prove every moved in 0..shares.size {
+    is_residue(shares[moved], -(Int(inverse) * weighed(equation.weights, @exact.moves[moved])))
+  } by {
+    modular.residues_multiply(
+      modular.negated(inverse),
+      -Int(inverse),
+      effects[moved],
+      weighed(equation.weights, @exact.moves[moved]),
+    )
+  }
+
   @equations.push(equation)
   @levers.push(move_of(block, inverse, @ties))
-  tie_block(edit @ties, block, effects, inverse)
+  tie_block(edit @ties, block, shares)
+  proof moves_carry_over(old self, equation, block, inverse, @ties)
+  proof residues_carry_over(old self, equation.weights, block, inverse, shares, @ties)
+  prove every change: Guess {
+    if is_unnoticed(change, @equations) and spares_open(change, @ties) {
+      every other in 0..@ties.size { change.at(other) == 0 }
+    }
+  } by {
+    change_is_nothing(old self, equation, block, @ties, change)
+  }
+
+  @exact = proof_only(
+    Exact {
+      moves: next_moves(@exact.moves, block, equation.weights, inverse),
+      levers: @exact.levers + [lever],
+    }
+  )
+
   true
 }
 
 // How much moving each block by 1 adds to a weighted sum. That's 0 for a block that's tied.
-fn effects_on(weights: [Number], ties: [List<Residue>?]) -> List<Residue> {
-  var effects = List<Residue>.filled(ties.size, 0)
+fn Basis.effects_on(self, weights: [Number]) -> List<Residue> {
+  require weights.size == @block_count()
+  claim result.size == weights.size
+  claim every moved in 0..weights.size {
+    is_residue(result[moved], weighed(weights, @exact.moves[moved]))
+  }
+
+  var effects = List<Residue>.filled(weights.size, 0)
   for block, number in weights {
+    invariant effects.size == weights.size
+    invariant every moved in 0..weights.size {
+      is_residue(
+        effects[moved],
+        range_list(0, block).sum(done => entry(weights, done) * @exact.moves[moved].at(done)),
+      )
+    }
+
     weight = modular.reduced(number)
-    match ties[block] {
+    prove every moved in 0..weights.size {
+      is_residue(
+        Int(weight) * tie_at(@ties, block, moved),
+        entry(weights, block) * @exact.moves[moved].at(block),
+      )
+    } by {
+      modular.residues_multiply(
+        weight,
+        entry(weights, block),
+        tie_at(@ties, block, moved),
+        @exact.moves[moved].at(block),
+      )
+    }
+
+    match @ties[block] {
       some(tie) => modular.add_multiple(edit effects, weight, tie)
       none => effects[block] = modular.plus_product(effects[block], weight, 1)
     }
@@ -69,12 +179,37 @@ fn move_of(open: Size, distance: Residue, ties: [List<Residue>?]) -> Move {
   move
 }
 
-// Adds to each move as much of this block's as cancels its effect. `inverse` is that of the block's
-// own effect.
-fn tie_block(edit ties: [List<Residue>?], block: Size, effects: [Residue], inverse: Residue) {
-  shares = effects.map(effect => modular.negated(modular.plus_product(0, inverse, effect)))
+// Adds to each move its share of this block's.
+fn tie_block(edit ties: [List<Residue>?], block: Size, shares: [Residue]) {
+  proved require is_square(ties)
+    and block < ties.size
+    and shares.size == ties.size
+    and ties[block] is none
+  claim is_square(ties) and ties_one_more(ties, old ties, block)
+  claim ties.count(tie => tie is not none) == (old ties).count(tie => tie is not none) + 1
+  claim have_shares(ties, old ties, block, shares)
+
   ties[block] = List.filled_by(ties.size, other => Residue(Int(other == block)))
+  spec before = ties
+  prove every other in 0..ties.size {
+    every moved in 0..ties.size {
+      tie_at(before, other, moved) == tie_at(old ties, other, moved)
+    }
+  }
+
   for done in 0..ties.size {
+    invariant is_square(ties)
+      and every other in 0..ties.size { (ties[other] is none) == (before[other] is none) }
+    invariant every other in done..ties.size { ties[other] == before[other] }
+    invariant every other in 0..done {
+      every moved in 0..ties.size {
+        is_residue(
+          tie_at(ties, other, moved),
+          tie_at(before, other, moved) + tie_at(before, other, block) * Int(shares[moved]),
+        )
+      }
+    }
+
     if edit ties[done] is some(tie) { modular.add_multiple(edit tie, tie[block], shares) }
   }
 }

@@ -57,3 +57,17 @@ pub fn add_multiple(edit total: [Residue], factor: Residue, row: [Residue]) {
     if row[i] != 0 { total[i] = plus_product(total[i], factor, row[i]) }
   }
 }
+
+pub fn scaled(row: [Residue], factor: Residue) -> List<Residue> {
+  claim result.size == row.size
+  claim every i in 0..row.size { is_residue(result[i], Int(factor) * Int(row[i])) }
+
+  row.map(residue => plus_product(0, factor, residue))
+}
+
+pub proof fn residues_multiply(a: Int, exact_a: Int, b: Int, exact_b: Int) {
+  require is_residue(a, exact_a), is_residue(b, exact_b)
+  claim is_residue(a * b, exact_a * exact_b)
+
+  big.congruent_products(exact_a, a, exact_b, b, prime)
+}
