@@ -4,7 +4,7 @@
 // hundreds of those take minutes. So where many are to be expected, the equations are only
 // collected in a basis, and solved at the end by lifting. Whatever those two can't settle goes to
 // elimination.
-import ./basis { Basis }
+import ./basis { Basis, complete_is_certain, each_is_new }
 import ./elimination { Elimination }
 import ./equation { Equation, Guess }
 import ./lifting
@@ -109,7 +109,17 @@ fn eliminated(basis: Basis, height: Size, width: Size) -> Elimination {
   claim every guess: Guess { result.allows(guess) == basis.allows(guess) }
 
   var elimination = Elimination(basis.block_count(), height, width)
-  for equation in basis.equations { _ = elimination.add(equation) }
+  for done, equation in basis.equations {
+    invariant elimination.rank() == done
+    invariant every guess: Guess {
+      elimination.allows(guess)
+        == every earlier in 0..done { basis.equations[earlier].allows(guess) }
+    }
+
+    proof each_is_new(basis, done)
+    _ = elimination.add(equation)
+  }
+
   elimination
 }
 
@@ -131,7 +141,19 @@ pub fn Decoder.solution(self) -> List<Matrix>? {
     :eliminating(elimination) => elimination.solution()
     :collecting(basis) => {
       if not basis.is_complete() { return none }
-      lifting.solve(basis, @height, @width) else eliminated(basis, @height, @width).solution()
+      blocks = lifting.solve(basis, @height, @width)
+        else return eliminated(basis, @height, @width).solution()
+      prove every guess: Guess {
+        if basis.allows(guess) and guess.is_inside(@height, @width) {
+          every block in 0..blocks.size {
+            blocks[block].at(guess.row, guess.column) == guess.at(block)
+          }
+        }
+      } by {
+        complete_is_certain(basis, guess, lifting.guess_from(blocks, guess.row, guess.column))
+      }
+
+      blocks
     }
   }
 }
@@ -146,5 +168,8 @@ pub proof fn incomplete_is_ambiguous(decoder: Decoder, guess: Guess) {
       and any block in 0..decoder.block_count() { other.at(block) != guess.at(block) }
   }
 
-  if decoder.method is :eliminating(solver) { elimination.incomplete_is_ambiguous(solver, guess) }
+  match decoder.method {
+    :eliminating(equations) => elimination.incomplete_is_ambiguous(equations, guess)
+    :collecting(equations) => basis.incomplete_is_ambiguous(equations, guess)
+  }
 }

@@ -2,17 +2,50 @@
 // takes those away, and goes on to the next. So no number is ever much longer than the answer.
 import parallel
 import ./basis { Basis }
-import ./equation { is_sum }
-import ./matrix { Matrix }
+import ./equation { Guess, is_sum, weighed }
+import ./matrix { Matrix, entry }
 import ./modular { Residue, prime }
 import ./number { Number }
 
 const digit_bits = 31
 
+// What these blocks have at one position.
+pub spec fn guess_from(blocks: [Matrix], row: Int, column: Int) -> Guess {
+  claim result.row == row and result.column == column
+  claim every block in 0..blocks.size { result.at(block) == blocks[block].at(row, column) }
+
+  Guess { row, column, values: blocks.map(block => block.at(row, column)) }
+}
+
+// Whether the blocks could have these rows, going by every equation.
+spec fn fits(layer: Matrix, basis: Basis, row: Int, width: Int) -> Bool {
+  layer.has_shape(basis.block_count(), width) and every equation in basis.equations {
+    every column in 0..width {
+      equation.values.at(row, column) == range_list(0, equation.weights.size)
+        .sum(block => entry(equation.weights, block) * layer.at(block, column))
+    }
+  }
+}
+
+proof fn column_is_allowed(layer: Matrix, basis: Basis, guess: Guess) {
+  require fits(layer, basis, guess.row, layer.width), 0 <= guess.column < layer.width
+  require every block in 0..basis.block_count() { guess.at(block) == layer.at(block, guess.column) }
+  claim basis.allows(guess)
+}
+
 // Returns blocks that fit every equation exactly, or none if the numbers are so long that
 // elimination would be quicker.
 pub fn solve(basis: Basis, height: Size, width: Size) -> List<Matrix>? {
   require basis.equations.all(equation => equation.has_shape(basis.block_count(), height, width))
+  claim if result is some(blocks) {
+    blocks.size == basis.block_count() and every block in blocks { block.has_shape(height, width) }
+  }
+
+  claim if result is some(blocks) {
+    every row in 0..height {
+      every column in 0..width { basis.allows(guess_from(blocks, row, column)) }
+    }
+  }
 
   // Each digit takes a pass over all the rest. Elimination's passes depend only on the equations.
   sums = basis.equations.count(equation => is_sum(equation.weights))
@@ -22,23 +55,34 @@ pub fn solve(basis: Basis, height: Size, width: Size) -> List<Matrix>? {
   found = parallel.filled_by(height, row => solve_layer(basis, row, width, most_digits))
   var layers = List<Matrix>()
   for layer in take found { layers.push(try layer) }
-  List.filled_by(
+  prove layers.size == height and every row in 0..height { fits(layers[row], basis, row, width) }
+
+  blocks = List.filled_by(
     basis.block_count(),
     block => Matrix(width, layers.map(layer => layer.rows[block])),
   )
+  prove every row in 0..height {
+    every column in 0..width { basis.allows(guess_from(blocks, row, column)) }
+  } by {
+    column_is_allowed(layers[row], basis, guess_from(blocks, row, column))
+  }
+
+  blocks
 }
 
 fn solve_layer(basis: Basis, row: Size, width: Size, most_digits: Int) -> Matrix? {
+  claim if result is some(found) { fits(found, basis, row, width) }
+
   values = basis.equations.map(equation => equation.values.rows[row])
   layer = try lifted(basis, values, width, most_digits)
 
   // The proof that the product is exact relies on this check, and not on how the layer was found.
-  fits = layer.has_shape(basis.block_count(), width)
+  is_exact = layer.has_shape(basis.block_count(), width)
     and basis.equations.all(
       equation => layer.weighted_sum(equation.weights, 0) == equation.values.rows[row]
     )
 
-  if fits { layer } else { none }
+  if is_exact { layer } else { none }
 }
 
 // `rests` begins as a row of each equation's values.
