@@ -70,52 +70,18 @@ pub fn Basis.try_add(edit self, equation: Equation) -> Bool {
   inverse = modular.inverse(effects[block]) else return false
 
   spec lever = @exact.moves[block]
-  prove weighed(equation.weights, lever) != 0
-  prove every guess: Guess {
-    if @allows(guess) {
-      any other: Guess {
-        other.shares_position(guess) and @allows(other) and not equation.allows(other)
-      }
-    }
-  } by {
-    changed_is_allowed(self, guess, lever)
-    weighs_mixed(equation.weights, 1, guess, 1, lever)
-  }
-
-  proof modular.residues_multiply(
-    inverse,
-    inverse,
-    effects[block],
-    weighed(equation.weights, lever),
-  )
-  prove is_residue(1, Int(inverse) * weighed(equation.weights, lever))
+  spec effect = weighed(equation.weights, lever)
+  proof noticing_is_new(self, equation, lever)
+  proof modular.residues_multiply(inverse, inverse, effects[block], effect)
 
   // Each move gains as much of this block's as cancels its effect.
   shares = modular.scaled(effects, modular.negated(inverse))
-  prove every moved in 0..shares.size {
-    is_residue(shares[moved], -(Int(inverse) * weighed(equation.weights, @exact.moves[moved])))
-  } by {
-    modular.residues_multiply(
-      modular.negated(inverse),
-      -Int(inverse),
-      effects[moved],
-      weighed(equation.weights, @exact.moves[moved]),
-    )
-  }
-
   @equations.push(equation)
   @levers.push(move_of(block, inverse, @ties))
   tie_block(edit @ties, block, shares)
+
   proof moves_carry_over(old self, equation, block, inverse, @ties)
   proof residues_carry_over(old self, equation.weights, block, inverse, shares, @ties)
-  prove every change: Guess {
-    if is_unnoticed(change, @equations) and spares_open(change, @ties) {
-      every other in 0..@ties.size { change.at(other) == 0 }
-    }
-  } by {
-    change_is_nothing(old self, equation, block, @ties, change)
-  }
-
   @exact = proof_only(
     Exact {
       moves: next_moves(@exact.moves, block, equation.weights, inverse),
@@ -191,24 +157,8 @@ fn tie_block(edit ties: [List<Residue>?], block: Size, shares: [Residue]) {
 
   ties[block] = List.filled_by(ties.size, other => Residue(Int(other == block)))
   spec before = ties
-  prove every other in 0..ties.size {
-    every moved in 0..ties.size {
-      tie_at(before, other, moved) == tie_at(old ties, other, moved)
-    }
-  }
-
   for done in 0..ties.size {
-    invariant is_square(ties)
-      and every other in 0..ties.size { (ties[other] is none) == (before[other] is none) }
     invariant every other in done..ties.size { ties[other] == before[other] }
-    invariant every other in 0..done {
-      every moved in 0..ties.size {
-        is_residue(
-          tie_at(ties, other, moved),
-          tie_at(before, other, moved) + tie_at(before, other, block) * Int(shares[moved]),
-        )
-      }
-    }
 
     if edit ties[done] is some(tie) { modular.add_multiple(edit tie, tie[block], shares) }
   }

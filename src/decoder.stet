@@ -110,7 +110,6 @@ fn eliminated(basis: Basis, height: Size, width: Size) -> Elimination {
 
   var elimination = Elimination(basis.block_count(), height, width)
   for done, equation in basis.equations {
-    invariant elimination.rank() == done
     invariant every guess: Guess {
       elimination.allows(guess)
         == every earlier in 0..done { basis.equations[earlier].allows(guess) }

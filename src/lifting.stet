@@ -55,7 +55,6 @@ pub fn solve(basis: Basis, height: Size, width: Size) -> List<Matrix>? {
   found = parallel.filled_by(height, row => solve_layer(basis, row, width, most_digits))
   var layers = List<Matrix>()
   for layer in take found { layers.push(try layer) }
-  prove layers.size == height and every row in 0..height { fits(layers[row], basis, row, width) }
 
   blocks = List.filled_by(
     basis.block_count(),

@@ -68,6 +68,4 @@ pub fn scaled(row: [Residue], factor: Residue) -> List<Residue> {
 pub proof fn residues_multiply(a: Int, exact_a: Int, b: Int, exact_b: Int) {
   require is_residue(a, exact_a), is_residue(b, exact_b)
   claim is_residue(a * b, exact_a * exact_b)
-
-  big.congruent_products(exact_a, a, exact_b, b, prime)
 }

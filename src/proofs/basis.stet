@@ -119,7 +119,6 @@ proof fn canceled_is_unnoticed(
 
   a = inverse * weighed(added.weights, lever)
   b = -(inverse * weighed(added.weights, move))
-  weighs_mixed(added.weights, a, move, b, lever)
   prove every equation in equations {
     weighed(equation.weights, canceled(move, lever, added.weights, inverse)) == 0
   } by {
@@ -163,6 +162,15 @@ proof fn moves_carry_over(
     basis.equations + [added],
     ties,
   )
+  claim are_tied(basis.equations + [added], ties)
+
+  prove every change: Guess {
+    if is_unnoticed(change, basis.equations + [added]) and spares_open(change, ties) {
+      every block in 0..ties.size { change.at(block) == 0 }
+    }
+  } by {
+    change_is_nothing(basis, added, tied, ties, change)
+  }
 
   moves = basis.exact.moves
   next = next_moves(moves, tied, added.weights, inverse)
@@ -251,11 +259,12 @@ proof fn change_is_nothing(
   }
 
   prove is_unnoticed(rest, basis.equations) and spares_open(rest, basis.ties)
+
+  // `rest` changes no open block, so it changes none at all.
   prove every block in 0..ties.size { rest.at(block) == 0 }
   prove weighed(added.weights, rest) == 0
   weighs_mixed(added.weights, lever.at(tied), change, -change.at(tied), lever)
   prove change.at(tied) == 0
-  prove spares_open(change, basis.ties)
 }
 
 // Whatever the blocks really are, they could also be that plus a change that nothing notices.
@@ -270,6 +279,22 @@ proof fn changed_is_allowed(basis: Basis, guess: Guess, change: Guess) {
   }
 }
 
+// An equation that notices a change, where the others don't, rules out something that they allow.
+proof fn noticing_is_new(basis: Basis, added: Equation, change: Guess) {
+  require added.weights.size == basis.block_count()
+  require is_unnoticed(change, basis.equations), weighed(added.weights, change) != 0
+  claim every guess: Guess {
+    if basis.allows(guess) {
+      any other: Guess {
+        other.shares_position(guess) and basis.allows(other) and not added.allows(other)
+      }
+    }
+  } by {
+    changed_is_allowed(basis, guess, change)
+    weighs_mixed(added.weights, 1, guess, 1, change)
+  }
+}
+
 pub proof fn incomplete_is_ambiguous(basis: Basis, guess: Guess) {
   require not basis.is_complete(), basis.allows(guess)
   claim any other: Guess {
@@ -280,8 +305,6 @@ pub proof fn incomplete_is_ambiguous(basis: Basis, guess: Guess) {
 
   if basis.ties.find_where(tie => tie is none) is some(open) {
     changed_is_allowed(basis, guess, basis.exact.moves[open])
-    prove mixed(basis.block_count(), 1, guess, 1, basis.exact.moves[open]).at(open)
-      != guess.at(open)
   }
 }
 
@@ -296,9 +319,6 @@ pub proof fn complete_is_certain(basis: Basis, guess: Guess, other: Guess) {
   prove every equation in basis.equations { weighed(equation.weights, difference) == 0 } by {
     weighs_mixed(equation.weights, 1, guess, -1, other)
   }
-
-  prove is_unnoticed(difference, basis.equations) and spares_open(difference, basis.ties)
-  prove every block in 0..basis.block_count() { difference.at(block) == 0 }
 }
 
 // Each equation rules out something that the ones before it allow.
