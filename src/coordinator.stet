@@ -1,7 +1,7 @@
 // The rules that the coordinator follows. Whoever runs it passes in the time, hands it each reply,
 // and calls `poll` whenever `next_poll` comes.
 import ./job { Job }
-import ./messages { Order, Reply, Request }
+import ./messages { Order, Reply, Request, few_pieces }
 import ./products { Products }
 import ./roster { Member, Roster }
 import ./round { Round, Verdict, determine }
@@ -185,34 +185,36 @@ fn request_for(member: Member, round: Round) -> Request {
   claim result.is_workable_with(member.stored)
 
   var orders = List<Order>(), settled = List<Size>()
-  if member.pieces is [own] {
-    // Most workers have just their own piece, and are quicker to handle without the sets below.
-    if round.is_settled(own) {
-      settled.push(own)
-    } else {
-      orders.push(order_for(own, member.stored.has(own), round.job))
-    }
-  } else {
-    stored = Set.of(member.stored)
-    var asked = Set<Size>()  // The originals of the pieces in `orders`.
-    for piece in member.pieces {
-      invariant every other, first in round.job.originals {
+  has_many = member.pieces.size > few_pieces
+  stored = if has_many { Set.of(member.stored) } else { Set<Size>() }
+  var asked = Set<Size>()  // If it has many, the originals of the pieces in `orders`.
+  for piece in member.pieces {
+    invariant every other, first in round.job.originals {
+      if has_many {
         asked.has(first) == any order in orders { round.job.are_copies(order.piece, other) }
       }
+    }
 
-      if round.is_settled(piece) {
-        settled.push(piece)
-      } else if asked.add(round.job.originals[piece]) {
-        orders.push(order_for(piece, stored.has(piece), round.job))
-      }
+    if round.is_settled(piece) {
+      settled.push(piece)
+      continue
+    }
+
+    original = round.job.originals[piece]
+    is_first = if has_many {
+      asked.add(original)
+    } else {
+      orders.all(order => round.job.originals[order.piece] != original)
+    }
+
+    if is_first {
+      is_stored = if has_many { stored.has(piece) } else { member.stored.has(piece) }
+      rows = if is_stored { none } else { some(round.job.pieces[piece]) }
+      orders.push(Order { piece, rows })
     }
   }
 
   Request { round: round.number, input: round.job.inputs[round.number], orders, settled }
-}
-
-fn order_for(piece: Size, is_stored: Bool, job: Job) -> Order {
-  Order { piece, rows: if is_stored { none } else { some(job.pieces[piece]) } }
 }
 
 pub fn Coordinator.receive(edit self, now: Duration, worker: Size, reply: Reply) {

@@ -2,7 +2,7 @@
 // a time, and knows nothing of weights or of other workers.
 import ./job { Job }
 import ./matrix { Matrix }
-import ./messages { Answer, Reply, Request }
+import ./messages { Answer, Reply, Request, few_pieces }
 
 pub type Worker {
   stored: Map<Size, Frozen<Matrix>> = Map(),
@@ -132,11 +132,11 @@ pub fn Worker.receive(edit self, request: Request) -> List<Reply> {
     @queue.retain(piece => piece == begun or not @settled.has(piece))
   }
 
-  // The queue but for its first piece. Most workers have no more, and then this takes no memory.
-  var waiting = Set.of(@queue[min(1, @queue.size)..])
+  has_many = request.orders.size > few_pieces
+  var queued = if has_many { Set.of(@queue) } else { Set<Size>() }
   for done, order in request.orders {
     invariant every piece: Size {
-      @queue.has(piece) == (@queue.first() == piece or waiting.has(piece))
+      if has_many { queued.has(piece) == @queue.has(piece) }
     }
 
     invariant every earlier in request.orders[..done] {
@@ -147,10 +147,13 @@ pub fn Worker.receive(edit self, request: Request) -> List<Reply> {
 
     if @answers.first_where(answer => answer.piece == order.piece) is some(answer) {
       replies.push(:answer(answer))
-    } else if @queue.first() != order.piece
-        and @stored.has(order.piece)
-        and not @settled.has(order.piece) {
-      if @queue.is_empty() or waiting.add(order.piece) { @queue.push(order.piece) }
+      continue
+    }
+
+    is_queued = if has_many { queued.has(order.piece) } else { @queue.has(order.piece) }
+    if not is_queued and @stored.has(order.piece) and not @settled.has(order.piece) {
+      @queue.push(order.piece)
+      if has_many { queued.add(order.piece) }
     }
   }
 
