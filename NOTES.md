@@ -79,6 +79,8 @@ None.
 - `--workers` defaults to the file's columns, and any other number is refused. `--rounds` defaults to
   the file's lines or the number of inputs, whichever is more. It may be fewer than the lines, but not
   than the inputs.
+- The limits on `--workers` and `--rounds` apply whenever the option is given, even if it only repeats
+  the file's count. To run more, leave the option out.
 - `--slow` defaults to 0. If it's given, the same workers are slow in the same rounds as without the
   file, and take `--slowdown` times as long.
 - Silence is measured in poll intervals. So rounds that are shorter than one, each of which begins

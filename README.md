@@ -55,9 +55,14 @@ finish at `--loss 90`, but 11 give up at `--loss 97`.
 
 **The waits are simulated.** Without `--speeds`, a piece takes about 100 ms whatever its size. A
 message's size doesn't slow it, and the coordinator's own work is free, which flatters combined
-pieces. In real time, on four cores, two 1000 × 1000 matrices take about 2 seconds and 170 MB.
-Solving grows quickly with the number of extra pieces: that matrix times a vector takes half a
-second on 200 workers, and about a minute on 1,000. Two such matrices take about a minute on 400.
+pieces. In real time, on four cores, two 1000 × 1000 matrices take about 4 seconds and 170 MB.
+
+**Solving is slowest when the extra pieces are answered first,** since each leaves a block to solve
+for. The workers listed first get the plain blocks, so the worst order has the slow machines first.
+Multiplying 1,000 numbers by 1 on 1,000 machines takes 0.2 s in that order, and 0.1 s with the quickest
+first. In the worst order, the time grows with the cube of the blocks: 1.2 s on 2,000 machines, and 7 s
+on 4,000. It also grows with the product. On those 1,000 machines, two 1000 × 1000 matrices take 10 s,
+and 1,000 numbers of 10,000 digits take 9 s.
 
 **Use `--summary` for many rounds.** It recovers each product, but keeps only the record of what
 happened: 2,000 rounds at 200 × 200 take 14 MB and about 45 s. Without it, every product stays in
@@ -102,20 +107,30 @@ until the end. These are for one round, on four cores, and more rounds take long
 
 | Matrix × input | Workers | Real time | Memory |
 |-|-:|-:|-:|
-| 1000 × 1000, by another | 12 | 11 s | 320 MB |
-| 1000 × 1000, by a vector | 12 | 0.5 s | 220 MB |
-| 1000 × 1000, by a vector | 100 | 14 s | 1.7 GB |
-| 1000 × 1, by one number | 200 | 14 s | 17 MB |
-| 1000 × 1, by one number | 300 | 70 s | 17 MB |
+| 1000 × 1000, by another | 12 | 30 s | 310 MB |
+| 1000 × 1000, by a vector | 12 | 1.2 s | 210 MB |
+| 1000 × 1000, by a vector | 100 | 22 s | 1.6 GB |
+| 1000 × 1, by one number | 200 | 1.2 s | 17 MB |
+| 1000 × 1, by one number | 300 | 3.4 s | 17 MB |
 
-So with hundreds of workers, name a few counts. The memory is about what the largest run takes with
-`--summary`. For a large matrix that's the run with one block, where every worker has all of it.
+So with a large matrix and many workers, name a few counts. The memory is about what the largest run
+takes with `--summary`. For a large matrix that's the run with one block, where every worker has all
+of it.
 
 **Long pieces cost real time too,** because every poll is simulated. With 12 workers and the default
-network, a simulated hour takes about 0.4 s, so a round of 46 hours takes 19 s. That grows with the
-workers, and shrinks with a longer `--delay`, which spaces out the polls. Under heavy loss, a long
-round also has more chances to give up, and logs more suspected departures: 80 MB more for that
-round at `--loss 50`.
+network, a simulated hour takes about 0.6 s, so a round of 46 hours takes about 30 s. That shrinks
+with a longer `--delay`, which spaces out the polls. Under heavy loss, a long round also has more
+chances to give up, and logs more suspected departures: 80 MB more for that round at `--loss 50`.
+
+That time is roughly in proportion to the workers, though each costs a little more once they outgrow
+the processor's cache. This is a round of six simulated seconds, with `--blocks 1`:
+
+| Workers | Real time | Memory |
+|-:|-:|-:|
+| 3,000 | 0.3 s | under 20 MB |
+| 10,000 | 1.1 s | 20 MB |
+| 30,000 | 4 s | 60 MB |
+| 100,000 | 14 s | 180 MB |
 
 ## Exempting a machine from standing in
 When a worker leaves, its piece goes to a *stand-in*, which is chosen with no regard to speed. To have
@@ -149,6 +164,8 @@ These are only tested, and several rules depend on them:
   with departures, at each size up to 12 workers.
 - **Which scheme is which.** Extra pieces are weighted sums under "Combined" and copies under
   "Duplicated", and any 6 of the default 12 combined pieces are enough.
+- **Real time.** Solving on 1,000 workers takes seconds at most, in any order, and a round's cost
+  grows about as the workers do.
 
 | Rule | Proved | Also only tested |
 |-|-|-|
@@ -168,11 +185,18 @@ These are only tested, and several rules depend on them:
 Two things are checked at run time, and would stop the program: that no division rounds, and that a
 redundant answer agrees with the others.
 
+With many extra pieces, the coordinator works modulo a prime, for speed, and the rules above are
+proved for that too. An answer that's new modulo the prime is proved to be new, and any other is judged
+in whole numbers. The quick way to find the blocks is only tested, so they're checked against each new
+answer, and found by the slower, proved way if they don't fit.
+
 ## Where things are
 - The nodes' rules are in src/coordinator.stet and src/worker.stet, and use no clock or network of
   their own. The coordinator keeps a `Round` of answers and a `Roster` of workers.
-- src/scheme.stet and src/job.stet make the pieces, and src/elimination.stet solves for the blocks.
+- src/scheme.stet and src/job.stet make the pieces, and src/decoder.stet solves for the blocks. It
+  uses src/elimination.stet, or with many extra pieces, src/basis.stet and src/lifting.stet.
 - src/simulation.stet runs the nodes, under the faults in src/network.stet and src/conditions.stet.
+  Its events wait in src/agenda.stet.
 - src/speeds.stet holds the measured speeds. src/comparison.stet runs both schemes, and
   src/sweep.stet does that at each block count.
 - src/timing_model.tests is the plain model of the waits, so a change to the rules for polls,
