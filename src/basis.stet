@@ -72,6 +72,8 @@ pub fn Basis.try_add(edit self, equation: Equation) -> Bool {
   spec lever = @exact.moves[block]
   spec effect = weighed(equation.weights, lever)
   proof noticing_is_new(self, equation, lever)
+
+  // In whole numbers, every move is first scaled by `inverse * effect`, whose residue is 1.
   proof modular.residues_multiply(inverse, inverse, effects[block], effect)
 
   // Each move gains as much of this block's as cancels its effect.
