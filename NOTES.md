@@ -1,29 +1,24 @@
 # Notes
 
-## Open questions about the spec
-None.
-
 ## Rules that must always hold
 1. The product that I get is exactly the ordinary product, however large its numbers are.
 2. A round ends on the very reply that determines the answer, and never before it.
-3. A repeated reply or a redundant combination never counts as new information.
-4. A reply from an earlier round never counts toward this one.
-5. When a worker leaves, its pieces go to workers that are still there, so I get my product as long
-   as one worker remains, even an exempt one, unless 1,000 polls in a row bring no reply from anyone.
-   Heavy loss can do that even if nobody has left.
-6. The comparison is fair: both schemes, at every block count, meet the same measured speeds, slow
+3. A repeated reply, a redundant combination or a reply from an earlier round never counts as new
+   information.
+4. Neither a departure nor skipping costs me a product. At each poll, while any worker is believed to
+   be there, every unsettled piece or a copy of it is asked of such a worker. So I get my product as
+   long as one worker remains, even an exempt one, unless 1,000 polls in a row bring no reply from
+   anyone. Heavy loss can do that even if nobody has left.
+5. The comparison is fair: both schemes, at every block count, meet the same measured speeds, slow
    workers and departures, and have the same exempt workers.
-7. Within a round, no worker begins a piece that it has been told is settled, or a copy of one that
+6. Within a round, no worker begins a piece that it has been told is settled, or a copy of one that
    it has multiplied.
-8. Skipping never costs me a product: at each poll, while any worker is believed to be there, every
-   unsettled piece or a copy of it is asked of such a worker.
-9. Each row of a sweep has just the waits that I get by running that block count alone, with the same
+7. Each row of a sweep has just the waits that I get by running that block count alone, with the same
    other options, on any network.
-10. What a sweep calls best finished, and no finished run of its scheme has a smaller total.
-11. An exempt worker is never chosen as a stand-in while one that isn't exempt is believed to be there.
-12. In a run where nobody is taken to have left, `--exempt` changes nothing that's printed.
-13. No round begins with an exempt worker standing in while one that isn't exempt is believed to be
-    there.
+8. What a sweep calls best finished, and no finished run of its scheme has a smaller total.
+9. While a worker that isn't exempt is believed to be there, no exempt worker is chosen as a stand-in,
+   and no round begins with one standing in.
+10. In a run where nobody is taken to have left, `--exempt` changes nothing that's printed.
 
 ## Other rules
 - Replies determine the answer when their weights and values alone leave only one possibility. The
