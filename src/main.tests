@@ -9,25 +9,31 @@ fn with_tool(scene: fn()) {
   scenarios.run(main, autostart: false, files: files.map(file => (file.0, file.1.bytes)), scene)
 }
 
+const expected_files = embed "../test/expected/"
+
+// The text of test/expected/NAME.txt.
+fn expected(name: Str) -> Text {
+  file = expected_files.first_where(each => each.0 == "{name}.txt") else panic("no such file")
+  file.1.utf8_lossy()
+}
+
+// A run that prints just that text, and exits with 0.
+fn success(name: Str) -> CommandResult { CommandResult { stdout: expected(name) } }
+
 fn refusal(message: Str) -> CommandResult {
   CommandResult { exit_code: 2, stderr: "outrun: {message}\n" }
 }
 
-const expected_run: [u8] = embed "../test/expected/run.txt"
-const expected_timeline: [u8] = embed "../test/expected/timeline.txt"
-const expected_giving_up: [u8] = embed "../test/expected/giving_up.txt"
-
 test "it prints each round's product, and then the waits" with scenarios {
   with_tool(() => {
-    expect run_command("a x y --rounds 3 --workers 4 --leave 1=2 --leave 3=2")
-      == CommandResult { stdout: expected_run.utf8_lossy() }
+    expect run_command("a x y --rounds 3 --workers 4 --leave 1=2 --leave 3=2") == success("run")
   })
 }
 
 test "the timeline shows a departure and its replacement" with scenarios {
   with_tool(() => {
     expect run_command("a x y --workers 3 --leave 1=2 --leave 3=2 --repeat 40 --timeline --summary")
-      == CommandResult { stdout: expected_timeline.utf8_lossy() }
+      == success("timeline")
   })
 }
 
@@ -141,21 +147,14 @@ test "one worker that's left with every piece takes as long under either scheme"
   })
 }
 
-const one_of_4_left: [u8] = embed "../test/expected/one_of_4_left.txt"
-const one_of_12_left: [u8] = embed "../test/expected/one_of_12_left.txt"
-const two_of_9_left: [u8] = embed "../test/expected/two_of_9_left.txt"
-const four_of_10_left: [u8] = embed "../test/expected/four_of_10_left.txt"
-const three_of_8_left: [u8] = embed "../test/expected/three_of_8_left.txt"
-
 test "a worker multiplies just one of its copies of a block" with scenarios {
   with_tool(() => {
     options = "--rounds 3 --slow 0 --seed 1 --repeat 0"
-    expect run_without([1, 2, 4], "--workers 4 --blocks 2 {options}")
-      == CommandResult { stdout: one_of_4_left.utf8_lossy() }
+    expect run_without([1, 2, 4], "--workers 4 --blocks 2 {options}") == success("one_of_4_left")
 
     all_but_7 = [1, 2, 3, 4, 5, 6, 8, 9, 10, 11, 12]
     expect run_without(all_but_7, "--workers 12 --blocks 6 {options} --summary")
-      == CommandResult { stdout: one_of_12_left.utf8_lossy() }
+      == success("one_of_12_left")
   })
 }
 
@@ -163,25 +162,21 @@ test "a worker skips a block that another has answered" with scenarios {
   with_tool(() => {
     options = "--blocks 6 --rounds 3 --summary"
     expect run_without([1, 2, 3, 4, 5, 8, 9], "--workers 9 --slow 20 --seed 2 --repeat 0 {options}")
-      == CommandResult { stdout: two_of_9_left.utf8_lossy() }
+      == success("two_of_9_left")
     expect run_without([2, 3, 4, 5, 6, 10], "--workers 10 --slow 0 --seed 3 --repeat 0 {options}")
-      == CommandResult { stdout: four_of_10_left.utf8_lossy() }
+      == success("four_of_10_left")
     expect run_without([1, 2, 4, 5, 8], "--workers 8 --slow 20 --seed 6 --repeat 100 {options}")
-      == CommandResult { stdout: three_of_8_left.utf8_lossy() }
+      == success("three_of_8_left")
   })
 }
-
-const five_products: [u8] = embed "../test/expected/five_products.txt"
-const five_waits: [u8] = embed "../test/expected/five_waits.txt"
 
 test "a summary has the same waits as a run that prints its products" with scenarios {
   with_tool(() => {
     write_file("huge", "100000000000000000000 0\n1 3\n")
     options = "huge --workers 12 --blocks 6 --rounds 5 --slow 20 --seed 1 --repeat 0"
     expect run_without([], options)
-      == CommandResult { stdout: five_products.utf8_lossy() + five_waits.utf8_lossy() }
-    expect run_without([], "{options} --summary")
-      == CommandResult { stdout: five_waits.utf8_lossy() }
+      == CommandResult { stdout: expected("five_products") + expected("five_waits") }
+    expect run_without([], "{options} --summary") == success("five_waits")
   })
 }
 
@@ -211,7 +206,7 @@ test "if everyone leaves, it prints the products that it has, and fails" with sc
   with_tool(() => {
     expect run_command("a x y --workers 1 --leave 1=2") == CommandResult {
       exit_code: 1,
-      stdout: expected_giving_up.utf8_lossy(),
+      stdout: expected("giving_up"),
       stderr: "outrun: gave up in round 2: no worker replies\n",
     }
   })
@@ -281,16 +276,12 @@ fn with_speeds(speeds: Str, scene: fn()) {
   })
 }
 
-const measured_products: [u8] = embed "../test/expected/measured_products.txt"
-const measured_stand_in: [u8] = embed "../test/expected/measured_stand_in.txt"
-const measured_slowdown: [u8] = embed "../test/expected/measured_slowdown.txt"
-
 test "measured speeds give the workers, the rounds and each piece's time" with scenarios {
   with_speeds("10000 90000 11000 80000\n7000 8000 9000 6000\n50000 12000 40000 13000\n", () => {
     write_file("five", "1 2\n3 -4\n5 6\n-7 8\n9 10\n")
     write_file("huge", "100000000000000000000 0\n1 3\n")
     expect run_command("five vector huge --speeds speeds.txt {perfect_network}")
-      == CommandResult { stdout: measured_products.utf8_lossy() }
+      == success("measured_products")
   })
 }
 
@@ -299,7 +290,7 @@ test "a stand-in works at its own speed, and a long piece isn't a departure" wit
     write_file("wide", "1 1 1 1 1 1 1 1 1 1\n2 2 2 2 2 2 2 2 2 2\n")
     options = "--workers 3 --summary --blocks 3 --rounds 4 --leave 1=2"
     expect run_command("twelve wide vector --speeds speeds.txt {options} {perfect_network}")
-      == CommandResult { stdout: measured_stand_in.utf8_lossy() }
+      == success("measured_stand_in")
   })
 }
 
@@ -307,11 +298,9 @@ test "a slow worker takes a multiple of its measured time" with scenarios {
   with_speeds("10000 11000 12000 13000 14100 15200\n", () => {
     options = "--summary --rounds 5 --slow 30 --slowdown 4 --seed 5"
     expect run_command("twelve vector --speeds speeds.txt {options} {perfect_network}")
-      == CommandResult { stdout: measured_slowdown.utf8_lossy() }
+      == success("measured_slowdown")
   })
 }
-
-const slowest_first: [u8] = embed "../test/expected/slowest_first.txt"
 
 test "a hundred blocks are recovered from extra pieces alone" with scenarios {
   var column = List.filled_by(200, row => "{row + 1}")
@@ -322,11 +311,9 @@ test "a hundred blocks are recovered from extra pieces alone" with scenarios {
     write_file("column", column.join("\n"))
     write_file("factor", "-3\n")
     expect run_command("column factor --speeds speeds.txt {perfect_network}")
-      == CommandResult { stdout: slowest_first.utf8_lossy() }
+      == success("slowest_first")
   })
 }
-
-const long_round: [u8] = embed "../test/expected/long_round.txt"
 
 test "a long round on 2,000 workers ends with the quickest of them" with scenarios {
   set_time_limit(120s)
@@ -334,7 +321,7 @@ test "a long round on 2,000 workers ends with the quickest of them" with scenari
     write_file("six", "1\n2\n3\n4\n5\n6\n")
     write_file("two", "2\n")
     expect run_command("six two --speeds speeds.txt --blocks 1 {perfect_network}")
-      == CommandResult { stdout: long_round.utf8_lossy() }
+      == success("long_round")
   })
 }
 
@@ -376,15 +363,12 @@ test "options that don't fit the speeds are refused" with scenarios {
 }
 
 const example_speeds: [u8] = embed "../examples/speeds.txt"
-const expected_sweep: [u8] = embed "../test/expected/sweep.txt"
-const sweep_tied: [u8] = embed "../test/expected/sweep_tied.txt"
-const sweep_giving_up: [u8] = embed "../test/expected/sweep_giving_up.txt"
 
 test "a sweep tries every block count, and --summary changes nothing" with scenarios {
   with_speeds(example_speeds.utf8_lossy(), () => {
     for summary in ["", " --summary"] {
       expect run_command("twelve vector --speeds speeds.txt --sweep {perfect_network}{summary}")
-        == CommandResult { stdout: expected_sweep.utf8_lossy() }
+        == success("sweep")
     }
   })
 }
@@ -409,7 +393,7 @@ test "a sweep tries the given counts once each, in rising order" with scenarios 
   with_speeds("6000 6000 8000 12000 40000\n", () => {
     options = "--sweep --summary --blocks 4 --blocks 2 --blocks 5 --blocks 2"
     expect run_command("twelve vector --speeds speeds.txt {options} {perfect_network}")
-      == CommandResult { stdout: sweep_tied.utf8_lossy() }
+      == success("sweep_tied")
   })
 }
 
@@ -420,7 +404,7 @@ test "a sweep goes on past runs that give up, and fails if they all do" with sce
     expect run_command("two vector --speeds speeds.txt {options} {perfect_network}")
       == CommandResult {
         exit_code: 1,
-        stdout: sweep_giving_up.utf8_lossy(),
+        stdout: expected("sweep_giving_up"),
         stderr: "outrun: every combined run gave up: no worker replies\n",
       }
   })
@@ -508,14 +492,6 @@ test "without --sweep, only the last --blocks is looked at" with scenarios {
   })
 }
 
-const exempt_slowest: [u8] = embed "../test/expected/exempt_slowest.txt"
-const exempt_twice: [u8] = embed "../test/expected/exempt_twice.txt"
-const exempt_despite_copy: [u8] = embed "../test/expected/exempt_despite_copy.txt"
-const exempt_leaver: [u8] = embed "../test/expected/exempt_leaver.txt"
-const exempt_sweep: [u8] = embed "../test/expected/exempt_sweep.txt"
-const exempt_unmeasured: [u8] = embed "../test/expected/exempt_unmeasured.txt"
-const exempt_unneeded: [u8] = embed "../test/expected/exempt_unneeded.txt"
-
 // Multiplies six rows by a vector, on a perfect network unless the options say otherwise.
 fn run_six_rows(options: Str) -> CommandResult {
   write_file("left", "1 2\n3 -4\n5 6\n-7 8\n9 0\n2 -3\n")
@@ -527,7 +503,7 @@ test "a slow machine that's exempt isn't given a leaver's piece" with scenarios 
   with_speeds("50000 10000 10000 10000\n", () => {
     expect run_six_rows(
       "--speeds speeds.txt --summary --blocks 3 --rounds 6 --leave 4=1 --exempt 1"
-    ) == CommandResult { stdout: exempt_slowest.utf8_lossy() }
+    ) == success("exempt_slowest")
   })
 }
 
@@ -536,8 +512,7 @@ test "neither the order of --exempt nor naming a worker twice matters" with scen
     write_file("second", "1 0\n4 5\n")
     options = "second --speeds speeds.txt --blocks 5 --rounds 3 --leave 4=1 --leave 5=2"
     for exempt in ["--exempt 2 --exempt 1 --exempt 2", "--exempt 1 --exempt 2"] {
-      expect run_six_rows("{options} {exempt}")
-        == CommandResult { stdout: exempt_twice.utf8_lossy() }
+      expect run_six_rows("{options} {exempt}") == success("exempt_twice")
     }
   })
 }
@@ -545,16 +520,14 @@ test "neither the order of --exempt nor naming a worker twice matters" with scen
 test "a worker that has a copy stands in before one that's exempt" with scenarios {
   with_speeds("100000 10000 20000\n", () => {
     options = "--summary --blocks 2 --rounds 3 --repeat 100 --leave 3=1 --exempt 2"
-    expect run_six_rows("--speeds speeds.txt {options}")
-      == CommandResult { stdout: exempt_despite_copy.utf8_lossy() }
+    expect run_six_rows("--speeds speeds.txt {options}") == success("exempt_despite_copy")
   })
 }
 
 test "an exempt worker may leave, and so may its stand-in" with scenarios {
   with_speeds("50000 10000 12000 14000\n", () => {
     options = "--summary --blocks 4 --rounds 4 --leave 2=2 --leave 3=3 --exempt 1 --exempt 2"
-    expect run_six_rows("--speeds speeds.txt {options}")
-      == CommandResult { stdout: exempt_leaver.utf8_lossy() }
+    expect run_six_rows("--speeds speeds.txt {options}") == success("exempt_leaver")
   })
 }
 
@@ -562,7 +535,7 @@ test "a worker is exempt under both schemes, at every block count of a sweep" wi
   with_speeds("90000 20000 25000 30000 22000\n95000 24000 21000 26000 28000\n", () => {
     expect run_six_rows(
       "--speeds speeds.txt --sweep --rounds 20 --leave 4=2 --leave 5=2 --exempt 1"
-    ) == CommandResult { stdout: exempt_sweep.utf8_lossy() }
+    ) == success("exempt_sweep")
   })
 }
 
@@ -570,9 +543,8 @@ test "--exempt works without measured speeds" with scenarios {
   with_tool(() => {
     options = "--workers 6 --blocks 4 --rounds 4 --slow 20 --seed 3 --summary --exempt 1"
     expect run_six_rows("{options} --leave 3=2 --leave 6=2 --leave 5=3")
-      == CommandResult { stdout: exempt_unmeasured.utf8_lossy() }
-    expect run_six_rows("{options} --exempt 4")
-      == CommandResult { stdout: exempt_unneeded.utf8_lossy() }
+      == success("exempt_unmeasured")
+    expect run_six_rows("{options} --exempt 4") == success("exempt_unneeded")
   })
 }
 
@@ -587,36 +559,30 @@ test "the timeline shows an exempt worker standing in once nobody else remains" 
   })
 }
 
-const exempt_relieved: [u8] = embed "../test/expected/exempt_relieved.txt"
-const exempt_relieved_timeline: [u8] = embed "../test/expected/exempt_relieved_timeline.txt"
-const exempt_had_it_first: [u8] = embed "../test/expected/exempt_had_it_first.txt"
-const exempt_alone: [u8] = embed "../test/expected/exempt_alone.txt"
-
 // Of three workers, the first is slow and exempt, and the last leaves at once.
-fn expect_of_three(options: Str, expected: [u8]) {
+fn expect_of_three(options: Str, name: Str) {
   with_speeds("90000 20000 25000\n", () => {
     write_file("left", example_matrix)
     write_file("right", example_input)
     workers = "--speeds speeds.txt --blocks 3 --leave 3=1 --exempt 1"
-    expect run_command("left right {workers} --summary {options}")
-      == CommandResult { stdout: expected.utf8_lossy() }
+    expect run_command("left right {workers} --summary {options}") == success(name)
   })
 }
 
 test "after a brief silence, an exempt worker stands in only until the round ends" with scenarios {
-  expect_of_three("--rounds 20 --late 100 --seed 6", exempt_relieved)
+  expect_of_three("--rounds 20 --late 100 --seed 6", "exempt_relieved")
 }
 
 test "the stand-in that relieves an exempt worker is listed like any other" with scenarios {
-  expect_of_three("--rounds 2 --late 100 --seed 6 --timeline", exempt_relieved_timeline)
+  expect_of_three("--rounds 2 --late 100 --seed 6 --timeline", "exempt_relieved_timeline")
 }
 
 test "an exempt worker leaves a piece to a stand-in that got it later" with scenarios {
-  expect_of_three("--rounds 2 --loss 60 --seed 378 --timeline", exempt_had_it_first)
+  expect_of_three("--rounds 2 --loss 60 --seed 378 --timeline", "exempt_had_it_first")
 }
 
 test "an exempt worker that's left alone keeps its pieces from round to round" with scenarios {
-  expect_of_three("--rounds 4 --leave 2=2 {perfect_network}", exempt_alone)
+  expect_of_three("--rounds 4 --leave 2=2 {perfect_network}", "exempt_alone")
 }
 
 test "exempting everyone is the same as exempting nobody" (seed: u16) with scenarios {
