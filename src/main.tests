@@ -4,10 +4,37 @@ import ./samples { Cells, Side }
 import ./scheme { Scheme }
 import ./timing_model
 
+// Every test starts with these files. Where it doesn't matter, a command multiplies a by x.
+const usual_files: List<(Text, Text)> = [
+  ("a", "1 2\n3 4\n5 6\n"),
+  ("six", "1 2\n3 -4\n5 6\n-7 8\n9 10\n11 0\n"),
+  ("twelve", List.filled_by(12, row => "{row + 1} {5 - 2 * row}\n").join("")),
+  ("x", "1\n-1\n"),
+  ("y", "10 0\n1 1\n"),
+  ("vector", "1\n-2\n"),
+  ("huge", "100000000000000000000 0\n1 3\n"),
+  ("bad", "1 x\n"),
+  ("empty", "\n"),
+]
+
 fn with_tool(scene: fn()) {
-  files = [("a", "1 2\n3 4\n5 6\n"), ("x", "1\n-1\n"), ("y", "10 0\n1 1\n"), ("bad", "1 x\n")]
-  scenarios.run(main, autostart: false, files: files.map(file => (file.0, file.1.bytes)), scene)
+  files = usual_files.map(file => (file.0[..], file.1.bytes))
+  scenarios.run(main, autostart: false, files: files, scene)
 }
+
+// Adds speeds.txt, with these figures.
+fn with_speeds(speeds: Str, scene: fn()) {
+  with_tool(() => {
+    write_file("speeds.txt", speeds)
+    scene()
+  })
+}
+
+// An option that comes after these overrides them.
+const perfect_network = "--delay 0ms --loss 0 --late 0 --repeat 0"
+
+// The options for these workers to leave as the first round begins.
+fn leaving(workers: [Int]) -> Text { workers.map(worker => "--leave {worker}=1").join(" ") }
 
 const expected_files = embed "../test/expected/"
 
@@ -66,12 +93,12 @@ fn table_row(stdout: Str, label: Str) -> List<Text> {
 // A search of the command's weights found this: workers 39 and 59 weigh blocks 13 and 37 alike. So
 // given the other 35 blocks, either's answer follows from the other's. Everyone else leaves.
 test "a redundant combination is counted as one, and the round waits for more" with scenarios {
-  leaving = [13, 37, 38] + List.filled_by(19, at => 40 + at)
-  options = "--workers 59 --blocks 37 --slow 0 --loss 0 --late 0 --repeat 0 --seed 2 --timeline"
+  departures = leaving([13, 37, 38] + List.filled_by(19, at => 40 + at))
+  options = "--workers 59 --blocks 37 --slow 0 --delay 5ms --seed 2 --timeline"
   left = samples.filled(40, 2, [3, -1, 4, 1, -5, 9, 2])
   with_tool(() => {
     write_file("tall", matrix_text.format(left))
-    result = run_command("tall y {options} {leaving.map(worker => "--leave {worker}=1").join(" ")}")
+    result = run_command("tall y {perfect_network} {options} {departures}")
     expect result.exit_code == 0
 
     // It's the 37th piece to be answered, so merely counting them would end the round here.
@@ -122,7 +149,7 @@ test "on a perfect network, it prints the model's waits for both schemes" (seed:
   both =
     [Scheme.combined, :duplicated].map(scheme => timing_model.waits(scheme, 5, 3, 3, conditions))
   with_tool(() => {
-    stdout = run_command("a x {options} --delay 0s --loss 0 --repeat 0 --late 0").stdout
+    stdout = run_command("a x {options} {perfect_network}").stdout
     for round in 0..3 {
       expect table_row(stdout, "Round {round + 1}") == both.map(waits => printed_ms(waits[round]))
     }
@@ -132,51 +159,46 @@ test "on a perfect network, it prints the model's waits for both schemes" (seed:
   })
 }
 
-// Multiplies six rows on a network that loses and delays nothing. These workers leave at once.
-fn run_without(leaving: [Int], options: Str) -> CommandResult {
-  write_file("left", "1 2\n3 -4\n5 6\n-7 8\n9 10\n11 0\n")
-  write_file("right", "1\n-2\n")
-  departures = leaving.map(worker => " --leave {worker}=1").join("")
-  run_command("left right {options} --delay 0ms --loss 0 --late 0{departures}")
-}
-
 test "one worker that's left with every piece takes as long under either scheme" with scenarios {
   with_tool(() => {
-    result = run_without([1, 2, 4], "--workers 4 --rounds 200 --slow 0 --repeat 0 --summary")
+    options = "--workers 4 --rounds 200 --slow 0 --summary {leaving([1, 2, 4])}"
+    result = run_command("six vector {perfect_network} {options}")
     expect result.stdout.lines().last() == "Duplication waited 1.00 times as long."
   })
 }
 
 test "a worker multiplies just one of its copies of a block" with scenarios {
   with_tool(() => {
-    options = "--rounds 3 --slow 0 --seed 1 --repeat 0"
-    expect run_without([1, 2, 4], "--workers 4 --blocks 2 {options}") == success("one_of_4_left")
+    command = "six vector {perfect_network} --rounds 3 --slow 0 --seed 1"
+    expect run_command("{command} --workers 4 --blocks 2 {leaving([1, 2, 4])}")
+      == success("one_of_4_left")
 
-    all_but_7 = [1, 2, 3, 4, 5, 6, 8, 9, 10, 11, 12]
-    expect run_without(all_but_7, "--workers 12 --blocks 6 {options} --summary")
+    all_but_7 = leaving([1, 2, 3, 4, 5, 6, 8, 9, 10, 11, 12])
+    expect run_command("{command} --workers 12 --blocks 6 --summary {all_but_7}")
       == success("one_of_12_left")
   })
 }
 
 test "a worker skips a block that another has answered" with scenarios {
   with_tool(() => {
-    options = "--blocks 6 --rounds 3 --summary"
-    expect run_without([1, 2, 3, 4, 5, 8, 9], "--workers 9 --slow 20 --seed 2 --repeat 0 {options}")
-      == success("two_of_9_left")
-    expect run_without([2, 3, 4, 5, 6, 10], "--workers 10 --slow 0 --seed 3 --repeat 0 {options}")
-      == success("four_of_10_left")
-    expect run_without([1, 2, 4, 5, 8], "--workers 8 --slow 20 --seed 6 --repeat 100 {options}")
-      == success("three_of_8_left")
+    command = "six vector {perfect_network} --blocks 6 --rounds 3 --summary"
+    for (options, name) in [
+      ("--workers 9 --slow 20 --seed 2 {leaving([1, 2, 3, 4, 5, 8, 9])}", "two_of_9_left"),
+      ("--workers 10 --slow 0 --seed 3 {leaving([2, 3, 4, 5, 6, 10])}", "four_of_10_left"),
+      ("--workers 8 --slow 20 --seed 6 --repeat 100 {leaving([1, 2, 4, 5, 8])}", "three_of_8_left"),
+    ] {
+      expect run_command("{command} {options}") == success(name)
+    }
   })
 }
 
 test "a summary has the same waits as a run that prints its products" with scenarios {
   with_tool(() => {
-    write_file("huge", "100000000000000000000 0\n1 3\n")
-    options = "huge --workers 12 --blocks 6 --rounds 5 --slow 20 --seed 1 --repeat 0"
-    expect run_without([], options)
+    options = "--workers 12 --blocks 6 --rounds 5 --slow 20 --seed 1"
+    command = "six vector huge {perfect_network} {options}"
+    expect run_command(command)
       == CommandResult { stdout: expected("five_products") + expected("five_waits") }
-    expect run_without([], "{options} --summary") == success("five_waits")
+    expect run_command("{command} --summary") == success("five_waits")
   })
 }
 
@@ -184,8 +206,8 @@ test "a summary leaves out the products and nothing else, even if it gives up" (
   last_leaves: Side,
   seed: u16,
 ) with scenarios {
-  leaving = if last_leaves <= 4 { " --leave 3={last_leaves}" } else { "" }
-  command = "a x y --rounds 4 --workers 3 --seed {seed} --leave 1=1 --leave 2=2{leaving}"
+  third = if last_leaves <= 4 { " --leave 3={last_leaves}" } else { "" }
+  command = "a x y --rounds 4 --workers 3 --seed {seed} --leave 1=1 --leave 2=2{third}"
   with_tool(() => {
     full = run_command(command)
     (_, some(rest)) = full.stdout.cut_text("3 workers") else panic("there's no table")
@@ -215,8 +237,8 @@ test "if everyone leaves, it prints the products that it has, and fails" with sc
 test "a worker that's told to leave twice goes the first time" with scenarios {
   with_tool(() => {
     command = "a x --rounds 3 --workers 1"
-    for leaving in ["--leave 1=2 --leave 1=3", "--leave 1=3 --leave 1=2"] {
-      expect run_command("{command} {leaving}") == run_command("{command} --leave 1=2")
+    for twice in ["--leave 1=2 --leave 1=3", "--leave 1=3 --leave 1=2"] {
+      expect run_command("{command} {twice}") == run_command("{command} --leave 1=2")
     }
   })
 }
@@ -225,7 +247,6 @@ test "a file that can't be used is named" with scenarios {
   with_tool(() => {
     expect run_command("a missing") == refusal("missing: no such file or folder")
     expect run_command("bad x") == refusal("bad: line 1: entry 2 isn't a whole number")
-    write_file("empty", "\n")
     expect run_command("a empty") == refusal("empty: there are no numbers")
     write_file("uneven", "1 2\n3\n")
     expect run_command("uneven x") == refusal("uneven: line 2: the row's width is 1, not 2")
@@ -264,22 +285,9 @@ test "too many workers or rounds are refused, before any file is read" with scen
   })
 }
 
-const perfect_network = "--delay 0ms --loss 0 --late 0 --repeat 0"
-
-// Adds a file of these speeds, a matrix of twelve rows and a vector.
-fn with_speeds(speeds: Str, scene: fn()) {
-  with_tool(() => {
-    write_file("speeds.txt", speeds)
-    write_file("twelve", List.filled_by(12, row => "{row + 1} {5 - 2 * row}\n").join(""))
-    write_file("vector", "1\n-2\n")
-    scene()
-  })
-}
-
 test "measured speeds give the workers, the rounds and each piece's time" with scenarios {
   with_speeds("10000 90000 11000 80000\n7000 8000 9000 6000\n50000 12000 40000 13000\n", () => {
     write_file("five", "1 2\n3 -4\n5 6\n-7 8\n9 10\n")
-    write_file("huge", "100000000000000000000 0\n1 3\n")
     expect run_command("five vector huge --speeds speeds.txt {perfect_network}")
       == success("measured_products")
   })
@@ -318,9 +326,9 @@ test "a hundred blocks are recovered from extra pieces alone" with scenarios {
 test "a long round on 2,000 workers ends with the quickest of them" with scenarios {
   set_time_limit(120s)
   with_speeds("{"1000000 ".repeat(1999)}999000\n", () => {
-    write_file("six", "1\n2\n3\n4\n5\n6\n")
+    write_file("column", "1\n2\n3\n4\n5\n6\n")
     write_file("two", "2\n")
-    expect run_command("six two --speeds speeds.txt --blocks 1 {perfect_network}")
+    expect run_command("column two --speeds speeds.txt --blocks 1 {perfect_network}")
       == success("long_round")
   })
 }
@@ -342,7 +350,6 @@ test "a file of speeds that can't be used is named" with scenarios {
     expect run_command("a x --speeds speeds.txt --rounds 1") == bad_figure
     expect run_command("a x --speeds missing") == refusal("missing: no such file or folder")
     expect run_command("a x --speeds bad") == refusal("bad: line 1: entry 2 isn't a whole number")
-    write_file("empty", "\n")
     expect run_command("a x --speeds empty") == refusal("empty: there are no numbers")
   })
 }
@@ -492,27 +499,23 @@ test "without --sweep, only the last --blocks is looked at" with scenarios {
   })
 }
 
-// Multiplies six rows by a vector, on a perfect network unless the options say otherwise.
-fn run_six_rows(options: Str) -> CommandResult {
-  write_file("left", "1 2\n3 -4\n5 6\n-7 8\n9 0\n2 -3\n")
-  write_file("right", "3\n-2\n")
-  run_command("left right {perfect_network} {options}")
-}
-
 test "a slow machine that's exempt isn't given a leaver's piece" with scenarios {
   with_speeds("50000 10000 10000 10000\n", () => {
-    expect run_six_rows(
-      "--speeds speeds.txt --summary --blocks 3 --rounds 6 --leave 4=1 --exempt 1"
-    ) == success("exempt_slowest")
+    options = "--summary --blocks 3 --rounds 6 --leave 4=1 --exempt 1"
+    expect run_command("six vector --speeds speeds.txt {perfect_network} {options}")
+      == success("exempt_slowest")
   })
 }
 
 test "neither the order of --exempt nor naming a worker twice matters" with scenarios {
   with_speeds("90000 20000 25000 30000 22000\n", () => {
+    write_file("left", "1 2\n3 -4\n5 6\n-7 8\n9 0\n2 -3\n")
+    write_file("first", "3\n-2\n")
     write_file("second", "1 0\n4 5\n")
-    options = "second --speeds speeds.txt --blocks 5 --rounds 3 --leave 4=1 --leave 5=2"
+    options = "--speeds speeds.txt --blocks 5 --rounds 3 --leave 4=1 --leave 5=2"
     for exempt in ["--exempt 2 --exempt 1 --exempt 2", "--exempt 1 --exempt 2"] {
-      expect run_six_rows("{options} {exempt}") == success("exempt_twice")
+      expect run_command("left first second {perfect_network} {options} {exempt}")
+        == success("exempt_twice")
     }
   })
 }
@@ -520,69 +523,78 @@ test "neither the order of --exempt nor naming a worker twice matters" with scen
 test "a worker that has a copy stands in before one that's exempt" with scenarios {
   with_speeds("100000 10000 20000\n", () => {
     options = "--summary --blocks 2 --rounds 3 --repeat 100 --leave 3=1 --exempt 2"
-    expect run_six_rows("--speeds speeds.txt {options}") == success("exempt_despite_copy")
+    expect run_command("six vector --speeds speeds.txt {perfect_network} {options}")
+      == success("exempt_despite_copy")
   })
 }
 
 test "an exempt worker may leave, and so may its stand-in" with scenarios {
   with_speeds("50000 10000 12000 14000\n", () => {
     options = "--summary --blocks 4 --rounds 4 --leave 2=2 --leave 3=3 --exempt 1 --exempt 2"
-    expect run_six_rows("--speeds speeds.txt {options}") == success("exempt_leaver")
+    expect run_command("six vector --speeds speeds.txt {perfect_network} {options}")
+      == success("exempt_leaver")
   })
 }
 
 test "a worker is exempt under both schemes, at every block count of a sweep" with scenarios {
   with_speeds("90000 20000 25000 30000 22000\n95000 24000 21000 26000 28000\n", () => {
-    expect run_six_rows(
-      "--speeds speeds.txt --sweep --rounds 20 --leave 4=2 --leave 5=2 --exempt 1"
-    ) == success("exempt_sweep")
+    options = "--sweep --rounds 20 --leave 4=2 --leave 5=2 --exempt 1"
+    expect run_command("six vector --speeds speeds.txt {perfect_network} {options}")
+      == success("exempt_sweep")
   })
 }
 
 test "--exempt works without measured speeds" with scenarios {
   with_tool(() => {
     options = "--workers 6 --blocks 4 --rounds 4 --slow 20 --seed 3 --summary --exempt 1"
-    expect run_six_rows("{options} --leave 3=2 --leave 6=2 --leave 5=3")
+    command = "six vector {perfect_network} {options}"
+    expect run_command("{command} --leave 3=2 --leave 6=2 --leave 5=3")
       == success("exempt_unmeasured")
-    expect run_six_rows("{options} --exempt 4") == success("exempt_unneeded")
+    expect run_command("{command} --exempt 4") == success("exempt_unneeded")
   })
 }
 
 test "the timeline shows an exempt worker standing in once nobody else remains" with scenarios {
   with_tool(() => {
     options = "--workers 3 --blocks 3 --rounds 2 --leave 3=1 --leave 2=2 --exempt 1 --timeline"
-    result = run_six_rows(options)
+    result = run_command("six vector {perfect_network} {options}")
     expect result.exit_code == 0
-    expect result.stdout.contains("Product 2\n-1\n17\n3\n-37\n27\n12\n")
+    expect result.stdout.contains("Product 2\n-3\n11\n-7\n-23\n-11\n11\n")
     expect result.stdout.lines().filter_map(line => line.cut_text(" ms  piece ").1)
       == ["3 goes to worker 2", "2 goes to worker 1", "3 goes to worker 1"]
   })
 }
 
 // Of three workers, the first is slow and exempt, and the last leaves at once.
-fn expect_of_three(options: Str, name: Str) {
-  with_speeds("90000 20000 25000\n", () => {
-    write_file("left", example_matrix)
-    write_file("right", example_input)
-    workers = "--speeds speeds.txt --blocks 3 --leave 3=1 --exempt 1"
-    expect run_command("left right {workers} --summary {options}") == success(name)
+const three_speeds = "90000 20000 25000\n"
+const three_workers = "--speeds speeds.txt --blocks 3 --leave 3=1 --exempt 1 --summary"
+
+test "after a brief silence, an exempt worker stands in only until the round ends" with scenarios {
+  with_speeds(three_speeds, () => {
+    expect run_command("six y {three_workers} --rounds 20 --late 100 --seed 6")
+      == success("exempt_relieved")
   })
 }
 
-test "after a brief silence, an exempt worker stands in only until the round ends" with scenarios {
-  expect_of_three("--rounds 20 --late 100 --seed 6", "exempt_relieved")
-}
-
 test "the stand-in that relieves an exempt worker is listed like any other" with scenarios {
-  expect_of_three("--rounds 2 --late 100 --seed 6 --timeline", "exempt_relieved_timeline")
+  with_speeds(three_speeds, () => {
+    expect run_command("six y {three_workers} --rounds 2 --late 100 --seed 6 --timeline")
+      == success("exempt_relieved_timeline")
+  })
 }
 
 test "an exempt worker leaves a piece to a stand-in that got it later" with scenarios {
-  expect_of_three("--rounds 2 --loss 60 --seed 378 --timeline", "exempt_had_it_first")
+  with_speeds(three_speeds, () => {
+    expect run_command("six y {three_workers} --rounds 2 --loss 60 --seed 378 --timeline")
+      == success("exempt_had_it_first")
+  })
 }
 
 test "an exempt worker that's left alone keeps its pieces from round to round" with scenarios {
-  expect_of_three("--rounds 4 --leave 2=2 {perfect_network}", "exempt_alone")
+  with_speeds(three_speeds, () => {
+    expect run_command("six y {three_workers} --rounds 4 --leave 2=2 {perfect_network}")
+      == success("exempt_alone")
+  })
 }
 
 test "exempting everyone is the same as exempting nobody" (seed: u16) with scenarios {
