@@ -17,13 +17,13 @@ const usual_files: List<(Text, Text)> = [
   ("empty", "\n"),
 ]
 
-fn with_tool(scene: fn()) {
+pub fn with_tool(scene: fn()) {
   files = usual_files.map(file => (file.0[..], file.1.bytes))
   scenarios.run(main, autostart: false, files: files, scene)
 }
 
 // Adds speeds.txt, with these figures.
-fn with_speeds(speeds: Str, scene: fn()) {
+pub fn with_speeds(speeds: Str, scene: fn()) {
   with_tool(() => {
     write_file("speeds.txt", speeds)
     scene()
@@ -31,23 +31,23 @@ fn with_speeds(speeds: Str, scene: fn()) {
 }
 
 // An option that comes after these overrides them.
-const perfect_network = "--delay 0ms --loss 0 --late 0 --repeat 0"
+pub const perfect_network = "--delay 0ms --loss 0 --late 0 --repeat 0"
 
 // The options for these workers to leave as the first round begins.
-fn leaving(workers: [Int]) -> Text { workers.map(worker => "--leave {worker}=1").join(" ") }
+pub fn leaving(workers: [Int]) -> Text { workers.map(worker => "--leave {worker}=1").join(" ") }
 
 const expected_files = embed "../test/expected/"
 
 // The text of test/expected/NAME.txt.
-fn expected(name: Str) -> Text {
+pub fn expected(name: Str) -> Text {
   file = expected_files.first_where(each => each.0 == "{name}.txt") else panic("no such file")
   file.1.utf8_lossy()
 }
 
 // A run that prints just that text, and exits with 0.
-fn success(name: Str) -> CommandResult { CommandResult { stdout: expected(name) } }
+pub fn success(name: Str) -> CommandResult { CommandResult { stdout: expected(name) } }
 
-fn refusal(message: Str) -> CommandResult {
+pub fn refusal(message: Str) -> CommandResult {
   CommandResult { exit_code: 2, stderr: "outrun: {message}\n" }
 }
 
@@ -85,7 +85,7 @@ test "what it prints is the textbook's product" (
 }
 
 // What the table's row with this label says for combined pieces, and then for copies.
-fn table_row(stdout: Str, label: Str) -> List<Text> {
+pub fn table_row(stdout: Str, label: Str) -> List<Text> {
   line = stdout.lines().first_where(each => each.starts_with("{label}  ")) else panic("no such row")
   line[label.size..].words().filter(word => word != "ms").map(word => "{word}")
 }
@@ -243,45 +243,11 @@ test "a worker that's told to leave twice goes the first time" with scenarios {
   })
 }
 
-test "a file that can't be used is named" with scenarios {
-  with_tool(() => {
-    expect run_command("a missing") == refusal("missing: no such file or folder")
-    expect run_command("bad x") == refusal("bad: line 1: entry 2 isn't a whole number")
-    expect run_command("a empty") == refusal("empty: there are no numbers")
-    write_file("uneven", "1 2\n3\n")
-    expect run_command("uneven x") == refusal("uneven: line 2: the row's width is 1, not 2")
-    expect run_command("a a") == refusal("a: its height is 3, but the matrix's width is 2")
-  })
-}
-
 test "rows that end with a carriage return alone aren't run together" with scenarios {
   with_tool(() => {
     write_file("column", "3\r4\r")
     expect run_command("column x") == refusal("x: its height is 2, but the matrix's width is 1")
     expect run_command("a column").stdout.starts_with("Product 1\n11\n25\n39\n")
-  })
-}
-
-test "options that don't fit together are refused" with scenarios {
-  with_tool(() => {
-    expect run_command("a x --workers 2 --blocks 3") == refusal("--blocks is more than --workers")
-    expect run_command("a x --blocks 4")
-      == refusal("--blocks is more than the matrix's height, which is 3")
-    expect run_command("a x y --rounds 1") == refusal("--rounds is less than the number of inputs")
-    expect run_command("a x --leave 13=1") == refusal("--leave: there's no worker 13")
-    expect run_command("a x --leave 1=2") == refusal("--leave: there's no round 2")
-    expect run_command("a x --loss 101") == refusal("--loss must be 0 to 100 (see --help)")
-  })
-}
-
-test "too many workers or rounds are refused, before any file is read" with scenarios {
-  with_tool(() => {
-    for files in ["a missing", "a x"] {
-      expect run_command("{files} --workers 100001")
-        == refusal("--workers must be 1 to 100000 (see --help)")
-      expect run_command("{files} --rounds 1000001 --summary")
-        == refusal("--rounds must be 1 to 1000000 (see --help)")
-    }
   })
 }
 
@@ -340,32 +306,6 @@ test "there may be fewer rounds than lines of speeds, but not fewer than inputs"
     expect run_command("a x y --speeds speeds.txt --rounds 2").stdout.count("Round ") == 2
     expect run_command("a x y --speeds speeds.txt --rounds 1")
       == refusal("--rounds is less than the number of inputs")
-  })
-}
-
-test "a file of speeds that can't be used is named" with scenarios {
-  with_speeds("100 200\n100 0\n", () => {
-    bad_figure = refusal("speeds.txt: round 2: worker 2's figure isn't from 1 to 1,000,000")
-    expect run_command("a x --speeds speeds.txt") == bad_figure
-    expect run_command("a x --speeds speeds.txt --rounds 1") == bad_figure
-    expect run_command("a x --speeds missing") == refusal("missing: no such file or folder")
-    expect run_command("a x --speeds bad") == refusal("bad: line 1: entry 2 isn't a whole number")
-    expect run_command("a x --speeds empty") == refusal("empty: there are no numbers")
-  })
-}
-
-test "options that don't fit the speeds are refused" with scenarios {
-  with_speeds("100 200\n300 400\n", () => {
-    command = "a x --speeds speeds.txt"
-    for workers in [1, 3, 12] {
-      expect run_command("{command} --workers {workers}")
-        == refusal("--workers isn't the number of columns in --speeds, which is 2")
-    }
-
-    expect run_command("{command} --blocks 3") == refusal("--blocks is more than --workers")
-    expect run_command("{command} --leave 3=1") == refusal("--leave: there's no worker 3")
-    expect run_command("{command} --leave 2=3") == refusal("--leave: there's no round 3")
-    expect run_command("{command} --leave 2=2").exit_code == 0
   })
 }
 
@@ -469,33 +409,6 @@ test "on any network, each row of a sweep has the waits of its block count alone
     }
 
     expect lines[9] == ""
-  })
-}
-
-test "options that don't fit a sweep are refused" with scenarios {
-  with_speeds("1 2 3 4\n", () => {
-    expect run_command("a x --sweep") == refusal("--sweep needs --speeds")
-    for (options, message) in [
-      ("--timeline", "--sweep can't be used with --timeline"),
-      ("--blocks 5 --blocks 2", "--blocks is more than --workers"),
-      ("--blocks 4 --blocks 2", "--blocks is more than the matrix's height, which is 3"),
-      ("--blocks 0 --blocks 2", "--blocks must be 1 to 4294967295 (see --help)"),
-      ("--blocks x --blocks 2", "--blocks has to be an integer (see --help)"),
-    ] {
-      expect run_command("a x --speeds speeds.txt --sweep {options}") == refusal(message)
-    }
-  })
-}
-
-test "without --sweep, only the last --blocks is looked at" with scenarios {
-  with_tool(() => {
-    for earlier in ["1", "3", "99", "0", "-1", "x"] {
-      expect run_command("a x --blocks {earlier} --blocks 2") == run_command("a x --blocks 2")
-    }
-
-    expect run_command("a missing --blocks 0") == run_command("a x --blocks 0")
-    expect run_command("a x --blocks 2 --blocks 0")
-      == refusal("--blocks must be 1 to 4294967295 (see --help)")
   })
 }
 
@@ -616,22 +529,6 @@ test "if nobody is taken to have left, --exempt changes nothing that's printed" 
     without = run_command(command)
     if table_row(without.stdout, "Departures suspected") == ["0", "0"] {
       expect run_command(command + exempt.map(worker => " --exempt {worker}").join("")) == without
-    }
-  })
-}
-
-test "only a worker can be exempt" with scenarios {
-  with_speeds("50000 10000 10000 10000\n", () => {
-    expect run_command("a x --exempt 12").exit_code == 0
-    for (options, message) in [
-      ("--exempt 13", "--exempt: there's no worker 13"),
-      ("--speeds speeds.txt --exempt 5", "--exempt: there's no worker 5"),
-      ("--speeds speeds.txt --sweep --exempt 5", "--exempt: there's no worker 5"),
-      ("--exempt 0", "--exempt must be 1 to 4294967295 (see --help)"),
-      ("--exempt -1", "--exempt must be 1 to 4294967295 (see --help)"),
-      ("--exempt x", "--exempt has to be an integer (see --help)"),
-    ] {
-      expect run_command("a x {options} --exempt 1") == refusal(message)
     }
   })
 }
