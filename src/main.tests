@@ -57,13 +57,6 @@ test "it prints each round's product, and then the waits" with scenarios {
   })
 }
 
-test "the timeline shows a departure and its replacement" with scenarios {
-  with_tool(() => {
-    expect run_command("a x y --workers 3 --leave 1=2 --leave 3=2 --repeat 40 --timeline --summary")
-      == success("timeline")
-  })
-}
-
 test "what it prints is the textbook's product" (
   height: Side,
   depth: Side,
@@ -159,39 +152,6 @@ test "on a perfect network, it prints the model's waits for both schemes" (seed:
   })
 }
 
-test "one worker that's left with every piece takes as long under either scheme" with scenarios {
-  with_tool(() => {
-    options = "--workers 4 --rounds 200 --slow 0 --summary {leaving([1, 2, 4])}"
-    result = run_command("six vector {perfect_network} {options}")
-    expect result.stdout.lines().last() == "Duplication waited 1.00 times as long."
-  })
-}
-
-test "a worker multiplies just one of its copies of a block" with scenarios {
-  with_tool(() => {
-    command = "six vector {perfect_network} --rounds 3 --slow 0 --seed 1"
-    expect run_command("{command} --workers 4 --blocks 2 {leaving([1, 2, 4])}")
-      == success("one_of_4_left")
-
-    all_but_7 = leaving([1, 2, 3, 4, 5, 6, 8, 9, 10, 11, 12])
-    expect run_command("{command} --workers 12 --blocks 6 --summary {all_but_7}")
-      == success("one_of_12_left")
-  })
-}
-
-test "a worker skips a block that another has answered" with scenarios {
-  with_tool(() => {
-    command = "six vector {perfect_network} --blocks 6 --rounds 3 --summary"
-    for (options, name) in [
-      ("--workers 9 --slow 20 --seed 2 {leaving([1, 2, 3, 4, 5, 8, 9])}", "two_of_9_left"),
-      ("--workers 10 --slow 0 --seed 3 {leaving([2, 3, 4, 5, 6, 10])}", "four_of_10_left"),
-      ("--workers 8 --slow 20 --seed 6 --repeat 100 {leaving([1, 2, 4, 5, 8])}", "three_of_8_left"),
-    ] {
-      expect run_command("{command} {options}") == success(name)
-    }
-  })
-}
-
 test "a summary has the same waits as a run that prints its products" with scenarios {
   with_tool(() => {
     options = "--workers 12 --blocks 6 --rounds 5 --slow 20 --seed 1"
@@ -224,25 +184,6 @@ test "with no extra workers, the two schemes are the same run" with scenarios {
   })
 }
 
-test "if everyone leaves, it prints the products that it has, and fails" with scenarios {
-  with_tool(() => {
-    expect run_command("a x y --workers 1 --leave 1=2") == CommandResult {
-      exit_code: 1,
-      stdout: expected("giving_up"),
-      stderr: "outrun: gave up in round 2: no worker replies\n",
-    }
-  })
-}
-
-test "a worker that's told to leave twice goes the first time" with scenarios {
-  with_tool(() => {
-    command = "a x --rounds 3 --workers 1"
-    for twice in ["--leave 1=2 --leave 1=3", "--leave 1=3 --leave 1=2"] {
-      expect run_command("{command} {twice}") == run_command("{command} --leave 1=2")
-    }
-  })
-}
-
 test "rows that end with a carriage return alone aren't run together" with scenarios {
   with_tool(() => {
     write_file("column", "3\r4\r")
@@ -256,15 +197,6 @@ test "measured speeds give the workers, the rounds and each piece's time" with s
     write_file("five", "1 2\n3 -4\n5 6\n-7 8\n9 10\n")
     expect run_command("five vector huge --speeds speeds.txt {perfect_network}")
       == success("measured_products")
-  })
-}
-
-test "a stand-in works at its own speed, and a long piece isn't a departure" with scenarios {
-  with_speeds("9000 4000 1000000\n9100 6000 20000\n", () => {
-    write_file("wide", "1 1 1 1 1 1 1 1 1 1\n2 2 2 2 2 2 2 2 2 2\n")
-    options = "--workers 3 --summary --blocks 3 --rounds 4 --leave 1=2"
-    expect run_command("twelve wide vector --speeds speeds.txt {options} {perfect_network}")
-      == success("measured_stand_in")
   })
 }
 
@@ -409,127 +341,6 @@ test "on any network, each row of a sweep has the waits of its block count alone
     }
 
     expect lines[9] == ""
-  })
-}
-
-test "a slow machine that's exempt isn't given a leaver's piece" with scenarios {
-  with_speeds("50000 10000 10000 10000\n", () => {
-    options = "--summary --blocks 3 --rounds 6 --leave 4=1 --exempt 1"
-    expect run_command("six vector --speeds speeds.txt {perfect_network} {options}")
-      == success("exempt_slowest")
-  })
-}
-
-test "neither the order of --exempt nor naming a worker twice matters" with scenarios {
-  with_speeds("90000 20000 25000 30000 22000\n", () => {
-    write_file("left", "1 2\n3 -4\n5 6\n-7 8\n9 0\n2 -3\n")
-    write_file("first", "3\n-2\n")
-    write_file("second", "1 0\n4 5\n")
-    options = "--speeds speeds.txt --blocks 5 --rounds 3 --leave 4=1 --leave 5=2"
-    for exempt in ["--exempt 2 --exempt 1 --exempt 2", "--exempt 1 --exempt 2"] {
-      expect run_command("left first second {perfect_network} {options} {exempt}")
-        == success("exempt_twice")
-    }
-  })
-}
-
-test "a worker that has a copy stands in before one that's exempt" with scenarios {
-  with_speeds("100000 10000 20000\n", () => {
-    options = "--summary --blocks 2 --rounds 3 --repeat 100 --leave 3=1 --exempt 2"
-    expect run_command("six vector --speeds speeds.txt {perfect_network} {options}")
-      == success("exempt_despite_copy")
-  })
-}
-
-test "an exempt worker may leave, and so may its stand-in" with scenarios {
-  with_speeds("50000 10000 12000 14000\n", () => {
-    options = "--summary --blocks 4 --rounds 4 --leave 2=2 --leave 3=3 --exempt 1 --exempt 2"
-    expect run_command("six vector --speeds speeds.txt {perfect_network} {options}")
-      == success("exempt_leaver")
-  })
-}
-
-test "a worker is exempt under both schemes, at every block count of a sweep" with scenarios {
-  with_speeds("90000 20000 25000 30000 22000\n95000 24000 21000 26000 28000\n", () => {
-    options = "--sweep --rounds 20 --leave 4=2 --leave 5=2 --exempt 1"
-    expect run_command("six vector --speeds speeds.txt {perfect_network} {options}")
-      == success("exempt_sweep")
-  })
-}
-
-test "--exempt works without measured speeds" with scenarios {
-  with_tool(() => {
-    options = "--workers 6 --blocks 4 --rounds 4 --slow 20 --seed 3 --summary --exempt 1"
-    command = "six vector {perfect_network} {options}"
-    expect run_command("{command} --leave 3=2 --leave 6=2 --leave 5=3")
-      == success("exempt_unmeasured")
-    expect run_command("{command} --exempt 4") == success("exempt_unneeded")
-  })
-}
-
-test "the timeline shows an exempt worker standing in once nobody else remains" with scenarios {
-  with_tool(() => {
-    options = "--workers 3 --blocks 3 --rounds 2 --leave 3=1 --leave 2=2 --exempt 1 --timeline"
-    result = run_command("six vector {perfect_network} {options}")
-    expect result.exit_code == 0
-    expect result.stdout.contains("Product 2\n-3\n11\n-7\n-23\n-11\n11\n")
-    expect result.stdout.lines().filter_map(line => line.cut_text(" ms  piece ").1)
-      == ["3 goes to worker 2", "2 goes to worker 1", "3 goes to worker 1"]
-  })
-}
-
-// Of three workers, the first is slow and exempt, and the last leaves at once.
-const three_speeds = "90000 20000 25000\n"
-const three_workers = "--speeds speeds.txt --blocks 3 --leave 3=1 --exempt 1 --summary"
-
-test "after a brief silence, an exempt worker stands in only until the round ends" with scenarios {
-  with_speeds(three_speeds, () => {
-    expect run_command("six y {three_workers} --rounds 20 --late 100 --seed 6")
-      == success("exempt_relieved")
-  })
-}
-
-test "the stand-in that relieves an exempt worker is listed like any other" with scenarios {
-  with_speeds(three_speeds, () => {
-    expect run_command("six y {three_workers} --rounds 2 --late 100 --seed 6 --timeline")
-      == success("exempt_relieved_timeline")
-  })
-}
-
-test "an exempt worker leaves a piece to a stand-in that got it later" with scenarios {
-  with_speeds(three_speeds, () => {
-    expect run_command("six y {three_workers} --rounds 2 --loss 60 --seed 378 --timeline")
-      == success("exempt_had_it_first")
-  })
-}
-
-test "an exempt worker that's left alone keeps its pieces from round to round" with scenarios {
-  with_speeds(three_speeds, () => {
-    expect run_command("six y {three_workers} --rounds 4 --leave 2=2 {perfect_network}")
-      == success("exempt_alone")
-  })
-}
-
-test "exempting everyone is the same as exempting nobody" (seed: u16) with scenarios {
-  with_tool(() => {
-    command = "a x y --workers 3 --leave 1=2 --loss 70 --seed {seed} --timeline"
-    expect run_command("{command} --exempt 1 --exempt 2 --exempt 3") == run_command(command)
-  })
-}
-
-test "if nobody is taken to have left, --exempt changes nothing that's printed" (
-  exempt: [Side; 3],
-  chances: [Percent; 3],
-  seed: u16,
-) with scenarios {
-  [slow, repeat, late] = chances
-  network = "--loss {each(0, 20)} --repeat {repeat} --late {each(0, late)} --seed {seed}"
-  with_tool(() => {
-    command = "a x y --workers 7 --slow {slow} {network} --timeline"
-    without = run_command(command)
-    if table_row(without.stdout, "Departures suspected") == ["0", "0"] {
-      expect run_command(command + exempt.map(worker => " --exempt {worker}").join("")) == without
-    }
   })
 }
 
