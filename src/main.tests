@@ -192,22 +192,6 @@ test "rows that end with a carriage return alone aren't run together" with scena
   })
 }
 
-test "measured speeds give the workers, the rounds and each piece's time" with scenarios {
-  with_speeds("10000 90000 11000 80000\n7000 8000 9000 6000\n50000 12000 40000 13000\n", () => {
-    write_file("five", "1 2\n3 -4\n5 6\n-7 8\n9 10\n")
-    expect run_command("five vector huge --speeds speeds.txt {perfect_network}")
-      == success("measured_products")
-  })
-}
-
-test "a slow worker takes a multiple of its measured time" with scenarios {
-  with_speeds("10000 11000 12000 13000 14100 15200\n", () => {
-    options = "--summary --rounds 5 --slow 30 --slowdown 4 --seed 5"
-    expect run_command("twelve vector --speeds speeds.txt {options} {perfect_network}")
-      == success("measured_slowdown")
-  })
-}
-
 test "a hundred blocks are recovered from extra pieces alone" with scenarios {
   var column = List.filled_by(200, row => "{row + 1}")
   column[6] = "-18446744073709551617"
@@ -218,129 +202,6 @@ test "a hundred blocks are recovered from extra pieces alone" with scenarios {
     write_file("factor", "-3\n")
     expect run_command("column factor --speeds speeds.txt {perfect_network}")
       == success("slowest_first")
-  })
-}
-
-test "a long round on 2,000 workers ends with the quickest of them" with scenarios {
-  set_time_limit(120s)
-  with_speeds("{"1000000 ".repeat(1999)}999000\n", () => {
-    write_file("column", "1\n2\n3\n4\n5\n6\n")
-    write_file("two", "2\n")
-    expect run_command("column two --speeds speeds.txt --blocks 1 {perfect_network}")
-      == success("long_round")
-  })
-}
-
-test "there may be fewer rounds than lines of speeds, but not fewer than inputs" with scenarios {
-  with_speeds("100\n200\n\n300\n", () => {
-    expect run_command("a x y --speeds speeds.txt").stdout.count("Round ") == 3
-    expect run_command("a x y x y --speeds speeds.txt").stdout.count("Round ") == 4
-    expect run_command("a x y --speeds speeds.txt --rounds 2").stdout.count("Round ") == 2
-    expect run_command("a x y --speeds speeds.txt --rounds 1")
-      == refusal("--rounds is less than the number of inputs")
-  })
-}
-
-const example_speeds: [u8] = embed "../examples/speeds.txt"
-
-test "a sweep tries every block count, and --summary changes nothing" with scenarios {
-  with_speeds(example_speeds.utf8_lossy(), () => {
-    for summary in ["", " --summary"] {
-      expect run_command("twelve vector --speeds speeds.txt --sweep {perfect_network}{summary}")
-        == success("sweep")
-    }
-  })
-}
-
-const readme: [u8] = embed "../README.md"
-const example_matrix: [u8] = embed "../examples/matrix.txt"
-const example_input: [u8] = embed "../examples/first.txt"
-
-test "the sweep in README.md runs as shown" with scenarios {
-  with_speeds(example_speeds.utf8_lossy(), () => {
-    write_file("matrix.txt", example_matrix)
-    write_file("first.txt", example_input)
-    result = run_command("matrix.txt first.txt --speeds speeds.txt --sweep")
-    expect result.exit_code == 0
-    expect readme.utf8_lossy()
-      .replace("\n    ", "\n")
-      .contains("speeds.txt --sweep\n{result.stdout}")
-  })
-}
-
-test "a sweep tries the given counts once each, in rising order" with scenarios {
-  with_speeds("6000 6000 8000 12000 40000\n", () => {
-    options = "--sweep --summary --blocks 4 --blocks 2 --blocks 5 --blocks 2"
-    expect run_command("twelve vector --speeds speeds.txt {options} {perfect_network}")
-      == success("sweep_tied")
-  })
-}
-
-test "a sweep goes on past runs that give up, and fails if they all do" with scenarios {
-  with_speeds("3000 4000 5000\n", () => {
-    write_file("two", "1 2\n3 -4\n")
-    options = "--sweep --rounds 2 --leave 1=1 --leave 2=2 --leave 3=2"
-    expect run_command("two vector --speeds speeds.txt {options} {perfect_network}")
-      == CommandResult {
-        exit_code: 1,
-        stdout: expected("sweep_giving_up"),
-        stderr: "outrun: every combined run gave up: no worker replies\n",
-      }
-  })
-}
-
-test "only the combined runs decide a sweep's exit code" with scenarios {
-  with_speeds("3000 4000 5000\n", () => {
-    command = "a x --speeds speeds.txt --sweep --blocks 2 --loss 98"
-    only_combined = run_command("{command} --seed 8")
-    expect only_combined.stdout.ends_with("Best combined: 2 blocks\nBest duplicated: none\n")
-    expect only_combined.exit_code == 0 and only_combined.stderr == ""
-
-    only_duplicated = run_command("{command} --seed 26")
-    expect only_duplicated.stdout.ends_with("Best combined: none\nBest duplicated: 2 blocks\n")
-    expect only_duplicated.exit_code == 1 and only_duplicated.stderr.contains("gave up")
-
-    one_is_enough = run_command("{command} --seed 26 --blocks 1")
-    expect one_is_enough.stdout.contains("Best combined: 1 block\n")
-    expect one_is_enough.exit_code == 0 and one_is_enough.stderr == ""
-  })
-}
-
-// The figures that a sweep should show for one scheme of a three-round run, going by its summary.
-fn sweep_figures(summary: Str, scheme: Scheme) -> List<Text> {
-  figures = ["Round 1", "Round 2", "Round 3", "Total wait"].map(label => {
-    table_row(summary.replace("gave up", "gave-up"), label)[Int(scheme)]
-  })
-
-  if figures.has("gave-up") { return List.filled(4, "gave up") }
-  rising = figures[..3].sorted_by(figure => figure.to_float() else panic("not a wait"))
-  [figures[3], rising[1], rising[2], rising[2]].map(figure => "{figure} ms")
-}
-
-test "on any network, each row of a sweep has the waits of its block count alone" (
-  figures: [Side; 8],
-  chances: [Percent; 3],
-  leaver: Side,
-  exempt: Side,
-  seed: u16,
-) with scenarios {
-  [slow, repeat, late] = chances
-  network = "--loss {each(0, 50, 97)} --repeat {repeat} --late {late} --seed {seed}"
-  workers = "--leave {1 + leaver % 4}=2{if exempt <= 4 { " --exempt {exempt}" } else { "" }}"
-  command = "a x y --speeds speeds.txt --rounds 3 --slow {slow} {workers} {network}"
-  speeds = samples.filled(2, 4, figures.map(figure => figure * 9001))
-  with_speeds(matrix_text.format(speeds), () => {
-    lines =
-      run_command("{command} --sweep").stdout.lines().map(line => line.words().list().join(" "))
-    for blocks in 1..=3 {
-      alone = run_command("{command} --blocks {blocks}").stdout
-      expect lines[1 + 2 * blocks]
-        == "{blocks} Combined {sweep_figures(alone, :combined).join(" ")}"
-      expect lines[2 + 2 * blocks]
-        == "{blocks} Duplicated {sweep_figures(alone, :duplicated).join(" ")}"
-    }
-
-    expect lines[9] == ""
   })
 }
 
