@@ -1,11 +1,9 @@
-import ./samples
+import ./samples { Weight, numbers }
 
-// Weights this small often make one equation a combination of others.
-type Weight = Int where -2 <= it <= 2
 type WeightRows = List<[Weight; 4]> where it.size <= 6
 
 fn equation_with(weights: [Int]) -> Equation {
-  Equation { weights: weights.map(weight => Number(weight)), values: samples.of("0") }
+  Equation { weights: numbers(weights), values: samples.of("0") }
 }
 
 test "it takes just the independent equations, and has a lever for each" (rows: WeightRows) {

@@ -1,6 +1,5 @@
 import random
-import ./equation { Equation }
-import ./samples { Cells }
+import ./samples { Cells, rows_of, true_equation }
 import ./scheme { Scheme }
 
 // The equations of these of 24 pieces. Each of the 12 rows of `blocks` is a block.
@@ -8,9 +7,7 @@ fn basis_for(pieces: [Int], blocks: Matrix) -> Basis {
   all_weights = Scheme.combined.weights(24, 12)
   var basis = Basis(12)
   for piece in pieces {
-    weights = all_weights.rows[piece]
-    values = Matrix(blocks.width, [blocks.weighted_sum(weights, 0)])
-    expect basis.try_add(Equation { weights, values })
+    expect basis.try_add(true_equation(all_weights.rows[piece], blocks))
   }
 
   basis
@@ -31,14 +28,14 @@ test "it finds the blocks from any mix of pieces, in any order" (
 ) {
   blocks = samples.filled(12, 2, cells)
   solved = solve(basis_for(shuffled_pieces(first, seed), blocks), 1, 2)
-  expect solved.map(found => found.flat_map(block => block.rows)) == blocks.rows
+  expect rows_of(solved) == blocks.rows
 }
 
 test "it finds numbers at the edges of a digit" {
   edge = each(0, prime / 2, prime, prime * prime / 2, prime * prime) + each(-1, 0, 1)
   blocks = samples.filled(12, 1, [edge, -edge])
   solved = solve(basis_for(shuffled_pieces(9, 1), blocks), 1, 1)
-  expect solved.map(found => found.flat_map(block => block.rows)) == blocks.rows
+  expect rows_of(solved) == blocks.rows
 }
 
 test "it leaves very long numbers to elimination" {

@@ -1,6 +1,6 @@
 import ./matrix_text
 import ./number { Number }
-import ./samples { Cells, answer_to }
+import ./samples { Cells, Weight, answer_to }
 
 test "each kind of useless answer leaves the round waiting" {
   // Piece 3 is twice piece 2.
@@ -17,7 +17,6 @@ test "each kind of useless answer leaves the round waiting" {
   expect round.product().map(product => matrix_text.format(product)) == "12\n34\n56\n"
 }
 
-type Weight = Int where -2 <= it <= 2
 type Height = Int where 3 <= it <= 7
 type Piece = Int where 0 <= it < 6
 type Arrivals = List<(Piece, Bool)> where it.size <= 20

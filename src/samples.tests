@@ -1,5 +1,6 @@
-// Matrices for tests, and a plain product to compare with.
+// What several modules' tests share: sample values, and a plain product and rank to compare with.
 import big { Integer }
+import ./equation { Equation }
 import ./job { Job }
 import ./matrix { Matrix }
 import ./matrix_text
@@ -9,6 +10,9 @@ import ./speeds { Speeds }
 
 pub type Side = Int where 1 <= it <= 7
 pub type Cells = List<Int> where it.size > 0
+
+// Weights this small often make one equation a combination of others.
+pub type Weight = Int where -2 <= it <= 2
 
 pub fn of(text: Str) -> Matrix {
   matrix_text.parse(text) catch _ { panic("not a matrix") }
@@ -21,6 +25,24 @@ pub fn filled(height: Size, width: Size, cells: Cells, start: Size = 0) -> Matri
   })
 
   Matrix(width, rows)
+}
+
+pub fn numbers(weights: [Int]) -> List<Number> { weights.map(weight => Number(weight)) }
+
+// The equation that these weights give. The rows of `matrix` are dealt to the blocks in turn, so if
+// there's a row for each weight, each row is a block.
+pub fn true_equation(weights: [Number], matrix: Matrix) -> Equation {
+  rows = List.filled_by(
+    matrix.height() / weights.size,
+    row => matrix.weighted_sum(weights, row * weights.size),
+  )
+
+  Equation { weights, values: Matrix(matrix.width, rows) }
+}
+
+// The rows of a solution's blocks, one block after another.
+pub fn rows_of(solution: List<Matrix>?) -> List<List<Number>>? {
+  solution.map(blocks => blocks.flat_map(block => block.rows))
 }
 
 pub fn speeds_of(lines: Size, workers: Size, figures: Cells) -> Frozen<Speeds> {

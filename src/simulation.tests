@@ -6,7 +6,7 @@ import ./messages { Answer }
 import ./network { Faults, Percent }
 import ./number { Number }
 import ./round { Verdict }
-import ./samples { Cells, Side }
+import ./samples { Cells, Side, Weight, numbers }
 import ./scheme { Scheme }
 import ./matrix { Matrix }
 
@@ -176,8 +176,6 @@ fn Referee.see(edit self, time: Duration, worker: Size, answer: Answer) {
   }
 }
 
-type Weight = Int where -2 <= it <= 2
-
 // Runs three blocks and these combinations of them on a rough network. A referee sees each answer
 // as it comes due, and has to agree with the coordinator.
 fn refereed_run(combinations: [[Weight; 3]], rounds: Size, seed: Int) -> Outcome {
@@ -187,7 +185,7 @@ fn refereed_run(combinations: [[Weight; 3]], rounds: Size, seed: Int) -> Outcome
     Job(
       Frozen.of(samples.of("3 -1\n4 1\n-5 9\n2 6")),
       List.filled_by(rounds, round => Frozen.of(samples.filled(2, 1, [round, 7]))),
-      Matrix(3, weights.map(row => row.map(weight => Number(weight)))),
+      Matrix(3, weights.map(row => numbers(row))),
     )
   )
 
