@@ -1,10 +1,14 @@
 import ./conditions { Departure, Departures, Slowdown }
-import ./network { Faults, Percent }
-import ./samples
+import ./network { Percent }
+import ./samples { calm }
 import ./timing_model
 
-const no_faults = Faults { delay: 0s, loss: 0, repeat: 0, late: 0 }
 const rounds = 4
+
+// The model's network is perfect, so only the workers give trouble.
+fn troubled(seed: Int, slow: Percent, slowdown: Slowdown, departures: [Departure]) -> Conditions {
+  Conditions { ..calm(seed), slow, slowdown, departures: Departures(departures) }
+}
 
 fn expect_modeled_waits(workers: Size, blocks: Size, conditions: Conditions) {
   matrix = Frozen.of(samples.filled(12, 2, [3, -1, 4, 1, -5, 9, 2]))
@@ -25,13 +29,8 @@ test "at each size up to 12 workers, both schemes lose the same holders of a blo
         Departure { worker: blocks % workers, round: 2 },
       ]
       seed = workers * 100 + blocks
-      expect_modeled_waits(workers, blocks, Conditions {
-        seed,
-        faults: no_faults,
-        slow: 30,
-        slowdown: 10,
-        departures: Departures(departures),
-      })
+      conditions = troubled(seed, slow: 30, slowdown: 10, departures: departures)
+      expect_modeled_waits(workers, blocks, conditions)
     }
   }
 }
@@ -42,14 +41,7 @@ test "whichever of 7 workers stay, neither scheme is charged for needless work" 
       departures = List
         .filled_by(7, worker => Departure { worker, round: 0 })
         .filter(departure => (stayers >> departure.worker) & 1 == 0)
-      conditions = Conditions {
-        seed: stayers,
-        faults: no_faults,
-        slow: 30,
-        slowdown: 3,
-        departures: Departures(departures),
-      }
-
+      conditions = troubled(stayers, slow: 30, slowdown: 3, departures: departures)
       expect_modeled_waits(7, blocks, conditions)
     }
   }
@@ -66,11 +58,7 @@ test "whichever of 4 workers are exempt, and whenever each leaves, the waits are
         })
 
         expect_modeled_waits(4, blocks, Conditions {
-          seed: fates,
-          faults: no_faults,
-          slow: 30,
-          slowdown: 10,
-          departures: Departures(departures),
+          ..troubled(fates, slow: 30, slowdown: 10, departures: departures),
           exempt: samples.workers_in(exempt, 4),
         })
       }
@@ -80,6 +68,14 @@ test "whichever of 4 workers are exempt, and whenever each leaves, the waits are
 
 type Dozen = Int where 1 <= it <= 12
 
+// Brings each drawn worker and round into range.
+fn departures_among(workers: Size, drawn: [(u8, u8)]) -> List<Departure> {
+  drawn.map(((worker, round)) => Departure {
+    worker: Int(worker) % workers,
+    round: Int(round) % rounds,
+  })
+}
+
 test "whoever leaves, both schemes' waits are what one set of speeds and departures gives" (
   sizes: (Dozen, Dozen),
   seed: Int,
@@ -88,19 +84,7 @@ test "whoever leaves, both schemes' waits are what one set of speeds and departu
   leaving: List<(u8, u8)>,
 ) {
   workers = max(sizes.0, sizes.1)
-  departures = leaving.map(((worker, round)) => Departure {
-    worker: Int(worker) % workers,
-    round: Int(round) % rounds,
-  })
-
-  conditions = Conditions {
-    seed,
-    faults: no_faults,
-    slow,
-    slowdown,
-    departures: Departures(departures),
-  }
-
+  conditions = troubled(seed, slow, slowdown, departures_among(workers, leaving))
   expect_modeled_waits(workers, min(sizes.0, sizes.1), conditions)
 }
 
@@ -114,21 +98,13 @@ test "with measured speeds, the waits are the model's for long pieces, short one
   exempt_bits: u16,
 ) {
   workers = max(sizes.0, sizes.1)
-  departures = leaving.map(((worker, round)) => Departure {
-    worker: Int(worker) % workers,
-    round: Int(round) % rounds,
-  })
 
   // With the last of these, answers often come at the very time of a poll.
   unit = each(1, 997, 17_500)
   speeds = samples.speeds_of(lines, workers, multiples.map(multiple => multiple * unit))
   exempt = samples.workers_in(each(0, Int(exempt_bits)), workers)
   conditions = Conditions {
-    seed,
-    faults: no_faults,
-    slow,
-    slowdown: 3,
-    departures: Departures(departures),
+    ..troubled(seed, slow, slowdown: 3, departures: departures_among(workers, leaving)),
     speeds,
     exempt,
   }

@@ -1,4 +1,4 @@
-import ./samples
+import ./samples { calm }
 
 // The times that 30 workers take in each of 30 rounds, over 3 rows and 5 columns.
 fn work_times(
@@ -6,8 +6,7 @@ fn work_times(
   speeds: Frozen<Speeds>? = none,
   seed: Int = 1,
 ) -> List<List<Duration>> {
-  faults = Faults { delay: 0s, loss: 0, repeat: 0, late: 0 }
-  conditions = Conditions { seed, faults, slow, slowdown: 7, departures: Departures(), speeds }
+  conditions = Conditions { ..calm(seed), slow, slowdown: 7, speeds }
   size = WorkSize { rows: 3, columns: 5 }
   List.filled_by(
     30,

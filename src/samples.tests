@@ -1,10 +1,12 @@
 // What several modules' tests share: sample values, and a plain product and rank to compare with.
 import big { Integer }
+import ./conditions { Conditions, Departures }
 import ./equation { Equation }
 import ./job { Job }
 import ./matrix { Matrix }
 import ./matrix_text
 import ./messages { Answer }
+import ./network { Faults }
 import ./number { Number }
 import ./speeds { Speeds }
 
@@ -43,6 +45,13 @@ pub fn true_equation(weights: [Number], matrix: Matrix) -> Equation {
 // The rows of a solution's blocks, one block after another.
 pub fn rows_of(solution: List<Matrix>?) -> List<List<Number>>? {
   solution.map(blocks => blocks.flat_map(block => block.rows))
+}
+
+pub const no_faults = Faults { delay: 0s, loss: 0, repeat: 0, late: 0 }
+
+// The network is perfect, and no worker is slow or leaves.
+pub fn calm(seed: Int) -> Conditions {
+  Conditions { seed, faults: no_faults, slow: 0, slowdown: 10, departures: Departures() }
 }
 
 pub fn speeds_of(lines: Size, workers: Size, figures: Cells) -> Frozen<Speeds> {

@@ -6,15 +6,9 @@ import ./messages { Answer }
 import ./network { Faults, Percent }
 import ./number { Number }
 import ./round { Verdict }
-import ./samples { Cells, Side, Weight, numbers }
+import ./samples { Cells, Side, Weight, calm, no_faults, numbers }
 import ./scheme { Scheme }
 import ./matrix { Matrix }
-
-const no_faults = Faults { delay: 0s, loss: 0, repeat: 0, late: 0 }
-
-fn calm(seed: Int) -> Conditions {
-  Conditions { seed, faults: no_faults, slow: 0, slowdown: 10, departures: Departures() }
-}
 
 // Twelve workers and six blocks, with a different input in each round.
 fn sample_job(scheme: Scheme, rounds: Size) -> Frozen<Job> {
@@ -54,17 +48,8 @@ test "on a faulty network, any one worker that stays is enough" (
   [loss, repeat, late, slow] = chances
   faults = Faults { delay: 5ms, loss, repeat, late }
   exempt = samples.workers_in(each(0, Int(exempt_bits)), workers)
-  expect has_every_product(
-    run(job, Conditions {
-      seed,
-      faults,
-      slow,
-      slowdown: 10,
-      departures: Departures(departures),
-      exempt,
-    }),
-    job,
-  )
+  conditions = Conditions { ..calm(seed), faults, slow, departures: Departures(departures), exempt }
+  expect has_every_product(run(job, conditions), job)
 }
 
 test "with a perfect network, the wait is just what the workers' speeds make it" (seed: Int) {

@@ -2,8 +2,7 @@
 import server/scenarios { CommandResult, run_command }
 import ../main { expected, perfect_network, success, table_row, with_tool }
 import ../conditions { Conditions, Departure, Departures }
-import ../network { Faults }
-import ../samples { Side }
+import ../samples { Side, calm }
 import ../scheme { Scheme }
 import ../timing_model
 
@@ -13,8 +12,7 @@ test "on a perfect network, it prints the model's waits for both schemes" (seed:
     with scenarios {
   options = "--rounds 3 --workers 5 --slow 40 --slowdown 3 --leave 1=2 --leave 4=3 --seed {seed}"
   conditions = Conditions {
-    seed,
-    faults: Faults { delay: 0s, loss: 0, repeat: 0, late: 0 },
+    ..calm(seed),
     slow: 40,
     slowdown: 3,
     departures: Departures([Departure { worker: 0, round: 1 }, Departure { worker: 3, round: 2 }]),
