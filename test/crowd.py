@@ -3,6 +3,8 @@
 import os
 import subprocess
 
+from options import exempting, leaving
+
 WORKERS = 1000
 SECONDS = 30  # Each run takes about a tenth of this, or less.
 
@@ -25,22 +27,14 @@ def check(name, blocks, options, finishes):
     assert run.stdout.startswith(PRODUCT if finishes else f"{WORKERS:,} workers"), name
 
 
-def leaving(count):
-    return [f"--leave={worker + 1}=1" for worker in range(count)]
-
-
-def exempting(count):
-    return [f"--exempt={WORKERS - worker}" for worker in range(count)]
-
-
 # There are few blocks, or few extra pieces, so that solving doesn't take up the time.
 for blocks in (10, WORKERS - 10, WORKERS):
     for loss in (0, 50, 90, 99, 100):
         check(f"{loss}% are lost", blocks, [f"--loss={loss}"], finishes=loss < 100)
     for count in (WORKERS // 2, WORKERS - 1, WORKERS):
-        check(f"{count} leave", blocks, leaving(count), finishes=count < WORKERS)
+        check(f"{count} leave", blocks, leaving(1, count), finishes=count < WORKERS)
     for count in (WORKERS // 2 - 1, WORKERS // 2):
-        options = leaving(WORKERS // 2) + exempting(count)
+        options = leaving(1, WORKERS // 2) + exempting(WORKERS - count + 1, WORKERS)
         check(f"half leave, and {count} of the rest are exempt", blocks, options, finishes=True)
     check("all are late", blocks, ["--late=100", "--repeat=100"], finishes=True)
     check("some are very slow", blocks, ["--slowdown=1000"], finishes=True)

@@ -3,6 +3,8 @@
 import os
 import subprocess
 
+from options import exempting, leaving
+
 # It's 100 if each worker costs as much as all of them. This leaves room for the processor's cache.
 MOST_GROWTH = 22
 
@@ -32,20 +34,12 @@ def check(name, workers, rows, options_for, exit_code=0):
     raise SystemExit(f"{name}: {few:.2f} s on {workers} workers, and {many:.2f} s on ten times as many")
 
 
-def leaving(count):
-    return [f"--leave={worker + 1}=1" for worker in range(count)]
-
-
-def exempting(count):
-    return [f"--exempt={worker + 1}" for worker in range(count)]
-
-
 check("all is well", 10_000, 1, lambda n: [])
 check("nothing is late", 5000, 1, lambda n: ["--late=0"])
 check("all are late", 5000, 1, lambda n: ["--late=100"])
 check("most are lost", 5000, 1, lambda n: ["--loss=70"])
-check("half leave", 3000, 1, lambda n: leaving(n // 2))
-check("one remains", 3000, 2, lambda n: ["--blocks=2"] + leaving(n - 1))
-check("ten may stand in", 3000, 2, lambda n: ["--blocks=2"] + leaving(n // 2) + exempting(n - 10))
-check("half are silent for over 1,000 polls", 500, 70, lambda n: leaving(n // 2))
-check("all leave", 500, 1, leaving, exit_code=1)
+check("half leave", 3000, 1, lambda n: leaving(1, n // 2))
+check("one remains", 3000, 2, lambda n: ["--blocks=2"] + leaving(1, n - 1))
+check("ten may stand in", 3000, 2, lambda n: ["--blocks=2"] + leaving(1, n // 2) + exempting(1, n - 10))
+check("half are silent for over 1,000 polls", 500, 70, lambda n: leaving(1, n // 2))
+check("all leave", 500, 1, lambda n: leaving(1, n), exit_code=1)
