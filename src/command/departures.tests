@@ -51,6 +51,19 @@ test "a worker skips a block that another has answered" with scenarios {
   })
 }
 
+test "two workers can stand in for 78, with dozens of pieces each" with scenarios {
+  var speeds = List.filled(80, "5000")
+  speeds[6] = "3100"
+  speeds[69] = "4300"
+  others = List.filled_by(80, at => at + 1).filter(worker => worker != 7 and worker != 70)
+  with_speeds(speeds.join(" "), () => {
+    write_file("fifty", List.filled_by(50, row => "{row + 1} {7 - row}\n").join(""))
+    options = "--summary --blocks 50 --rounds 2 {leaving(others)}"
+    expect run_command("fifty vector --speeds speeds.txt {perfect_network} {options}")
+      == success("two_of_80_left")
+  })
+}
+
 test "a worker that's told to leave twice goes the first time" with scenarios {
   with_tool(() => {
     command = "a x --rounds 3 --workers 1"
@@ -65,6 +78,19 @@ test "if everyone leaves, it prints the products that it has, and fails" with sc
     expect run_command("a x y --workers 1 --leave 1=2") == CommandResult {
       exit_code: 1,
       stdout: expected("giving_up"),
+      stderr: "outrun: gave up in round 2: no worker replies\n",
+    }
+  })
+}
+
+test "every round after the last worker has left is shown as given up" with scenarios {
+  with_speeds("5000\n", () => {
+    write_file("left", "1 2\n3 -4\n")
+    write_file("right", "3\n-2\n")
+    options = "--speeds speeds.txt --rounds 3 --leave 1=2 --leave 1=3"
+    expect run_command("left right {options} {perfect_network}") == CommandResult {
+      exit_code: 1,
+      stdout: expected("leaving_twice"),
       stderr: "outrun: gave up in round 2: no worker replies\n",
     }
   })

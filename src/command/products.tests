@@ -38,6 +38,27 @@ test "rows that end with a carriage return alone aren't run together" with scena
   })
 }
 
+test "signs, leading zeros, tabs, blank lines and mixed line ends are all read" with scenarios {
+  with_speeds("\n7000\t2000 03000\r\n", () => {
+    write_file("left", "+007\t2\r\n\r\n  -0   -04 \r5 6")
+    write_file("right", "3\r-2\r")
+    expect run_command("left right --speeds speeds.txt {perfect_network}")
+      == success("odd_spelling")
+  })
+}
+
+test "extra pieces alone give a product of short numbers, and then one of long numbers"
+    with scenarios {
+  rows = List.filled_by(9, row => "{(row + 1) * (-1).pow(row)} {2_000_000_011 - row}\n")
+  with_speeds(List.filled_by(18, worker => "{30_000 - 1000 * worker}").join(" "), () => {
+    write_file("nine", rows.join(""))
+    write_file("short", "3\n-2\n")
+    write_file("long", "1{"0".repeat(119)}7\n-1\n")
+    expect run_command("nine short long --speeds speeds.txt {perfect_network}")
+      == success("short_and_long_numbers")
+  })
+}
+
 test "a hundred blocks are recovered from extra pieces alone" with scenarios {
   var column = List.filled_by(200, row => "{row + 1}")
   column[6] = "-18446744073709551617"
@@ -73,6 +94,21 @@ test "a redundant combination is counted as one, and the round waits for more" w
     expect result.stdout.contains(
       ": new\n{table_row(result.stdout, "Round 1")[0]} ms  round 1 is finished\n"
     )
+  })
+}
+
+// Workers 39 and 59 again, but here everyone stays. They answer next after 35 of the blocks.
+test "after a redundant combination, the next new answer ends the round" with scenarios {
+  var speeds = List.filled(37, 1000) + List.filled(22, 20_000)
+  for (worker, figure) in [(39, 2000), (59, 3000), (13, 4000), (37, 9000)] {
+    speeds[worker - 1] = figure
+  }
+
+  with_speeds(speeds.map(figure => "{figure}").join(" "), () => {
+    write_file("squares", List.filled_by(37, row => "{row * row - 40}\n").join(""))
+    write_file("two", "2\n")
+    expect run_command("squares two --speeds speeds.txt --blocks 37 {perfect_network}")
+      == success("redundant_then_new")
   })
 }
 

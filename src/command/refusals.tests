@@ -1,6 +1,6 @@
 // Files and options that the command refuses, with exit code 2.
-import server/scenarios { run_command, write_file }
-import ../main { refusal, with_speeds, with_tool }
+import server/scenarios { CommandResult, run_command, write_file }
+import ../main { perfect_network, refusal, success, with_speeds, with_tool }
 
 test "a file that can't be used is named" with scenarios {
   with_tool(() => {
@@ -9,6 +9,8 @@ test "a file that can't be used is named" with scenarios {
     expect run_command("a empty") == refusal("empty: there are no numbers")
     write_file("uneven", "1 2\n3\n")
     expect run_command("uneven x") == refusal("uneven: line 2: the row's width is 1, not 2")
+    write_file("gapped", "1 2\n\n3\n")
+    expect run_command("gapped x") == refusal("gapped: line 3: the row's width is 1, not 2")
     expect run_command("a a") == refusal("a: its height is 3, but the matrix's width is 2")
   })
 }
@@ -89,6 +91,28 @@ test "without --sweep, only the last --blocks is looked at" with scenarios {
   })
 }
 
+test "a run with overridden --blocks prints just what the last one gives" with scenarios {
+  with_speeds("9000 2000 3000 4000\n", () => {
+    write_file("left", "1 2\n3 -4\n5 6\n-7 8\n9 0\n2 -3\n")
+    write_file("right", "3\n-2\n")
+    blocks = "--blocks x --blocks 0 --blocks 99 --blocks 3"
+    expect run_command("left right --speeds speeds.txt {blocks} {perfect_network}")
+      == success("overridden_blocks")
+  })
+}
+
+test "--blocks is read, and refused, in the same way as the other counts" with scenarios {
+  with_tool(() => {
+    // With three workers, the counts that are in range suit either option.
+    command = "a x --workers 3 --summary"
+    for value in ["+2", "02", "", "+", "2.0", "0x2", "1_0", "-0", "4294967296", "9".repeat(20)] {
+      blocks = run_command("{command} --blocks={value}")
+      exempt = run_command("{command} --exempt={value}")
+      expect blocks == CommandResult { ..exempt, stderr: exempt.stderr.replace("exempt", "blocks") }
+    }
+  })
+}
+
 test "only a worker can be exempt" with scenarios {
   with_speeds("50000 10000 10000 10000\n", () => {
     expect run_command("a x --exempt 12").exit_code == 0
@@ -101,6 +125,21 @@ test "only a worker can be exempt" with scenarios {
       ("--exempt x", "--exempt has to be an integer (see --help)"),
     ] {
       expect run_command("a x {options} --exempt 1") == refusal(message)
+    }
+  })
+}
+
+test "of several mistakes, it's always the same one that's reported" with scenarios {
+  with_tool(() => {
+    for (command, message) in [
+      ("a x --blocks 0 --loss 101", "--loss must be 0 to 100 (see --help)"),
+      ("a x --blocks 0 --sweep", "--sweep needs --speeds"),
+      ("a x --blocks 0 --speeds missing", "--blocks must be 1 to 4294967295 (see --help)"),
+      ("a missing --blocks 99", "missing: no such file or folder"),
+      ("a x --blocks 99 --leave 13=1 --exempt 13", "--blocks is more than --workers"),
+      ("a x --leave 13=1 --exempt 13", "--leave: there's no worker 13"),
+    ] {
+      expect run_command(command) == refusal(message)
     }
   })
 }
