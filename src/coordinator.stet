@@ -62,7 +62,7 @@ pub fn Coordinator.new(
 ) -> Coordinator {
   require not job.inputs.is_empty(), poll_interval > 0s
   claim result.round.job == job and result.products.are_kept == keeps_products
-  claim result.roster.exempts_just(exempt) and result.roster.spares_exempt()
+  claim result.roster.exempts_just(exempt) and result.roster.has_spared_exempt()
   claim every member in result.roster.members {
     member.is_present and member.last_heard == 0s and member.stored.is_empty()
   }
@@ -111,7 +111,7 @@ pub fn Coordinator.poll(edit self, now: Duration) -> List<Request> {
     @roster.members[worker].is_exempt == before.is_exempt
   }
 
-  claim @roster.spares_exempt_since(old @roster)
+  claim @roster.has_spared_exempt_since(old @roster)
 
   // While anyone is present, each piece is settled, or it or a copy is asked of someone present.
   claim every piece in 0..@round.job.pieces.size {
@@ -259,7 +259,7 @@ pub fn Coordinator.receive(edit self, now: Duration, worker: Size, reply: Reply)
   claim if @round.number > old @round.number { @roster.is_without_overlap() }
 
   // Nor does one begin with an exempt worker standing in, while one that isn't exempt is present.
-  claim if @round.number > old @round.number { @roster.spares_exempt() }
+  claim if @round.number > old @round.number { @roster.has_spared_exempt() }
 
   // Until then, each worker keeps its pieces, in the order that it got them.
   claim if @round.number == old @round.number { @roster.only_adds_to(old @roster) }

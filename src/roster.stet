@@ -39,7 +39,7 @@ pub fn Roster.new(originals: [Size], exempt: Set<Size> = Set()) -> Roster {
     member.is_present and member.last_heard == 0s and member.stored.is_empty()
   }
 
-  claim result.exempts_just(exempt) and result.spares_exempt()
+  claim result.exempts_just(exempt) and result.has_spared_exempt()
 
   Roster {
     members: List.filled_by(originals.size, owner => Member {
@@ -58,15 +58,21 @@ pub spec fn Roster.covers(self, piece: Size) -> Bool {
 
 pub spec fn Roster.is_anyone_present(self) -> Bool { @members.any(member => member.is_present) }
 
+// While this holds, the exempt workers are *spared*: none is given another's piece, or begins a
+// round with one.
+pub spec fn Roster.is_non_exempt_present(self) -> Bool {
+  any member in @members { member.is_present and not member.is_exempt }
+}
+
 pub spec fn Roster.exempts_just(self, exempt: Set<Size>) -> Bool {
   every worker, member in @members { member.is_exempt == exempt.has(worker) }
 }
 
 // Whether the exempt workers have just the pieces that they had, or else nobody else is present.
-pub spec fn Roster.spares_exempt_since(self, before: Roster) -> Bool {
+pub spec fn Roster.has_spared_exempt_since(self, before: Roster) -> Bool {
   require @members.size == before.members.size
 
-  if any member in @members { member.is_present and not member.is_exempt } {
+  if @is_non_exempt_present() {
     every worker, member in @members {
       if member.is_exempt { member.pieces == before.members[worker].pieces }
     }
@@ -74,8 +80,8 @@ pub spec fn Roster.spares_exempt_since(self, before: Roster) -> Bool {
 }
 
 // Whether each exempt worker has only its own piece, or else nobody else is present.
-pub spec fn Roster.spares_exempt(self) -> Bool {
-  if any member in @members { member.is_present and not member.is_exempt } {
+pub spec fn Roster.has_spared_exempt(self) -> Bool {
+  if @is_non_exempt_present() {
     every worker, member in @members {
       if member.is_exempt {
         every piece in member.pieces { piece == worker }
@@ -171,7 +177,7 @@ pub fn Roster.place_replacements(edit self) -> List<Placement> {
     every piece in 0..@members.size { @covers(piece) }
   }
 
-  claim @spares_exempt_since(old self)
+  claim @has_spared_exempt_since(old self)
 
   // If nobody is taken to have left, no piece moves, whoever is exempt.
   claim if every member in old @members { member.is_present } {
@@ -203,6 +209,8 @@ pub fn Roster.place_replacements(edit self) -> List<Placement> {
 }
 
 fn Roster.can_spare_exempt(self) -> Bool {
+  claim result == @is_non_exempt_present()
+
   @members.any(member => member.is_present and not member.is_exempt)
 }
 
@@ -211,39 +219,41 @@ fn Roster.can_spare_exempt(self) -> Bool {
 fn Roster.stand_in_candidates(self) -> List<Size> {
   claim result.is_empty() == (not @is_anyone_present())
   claim every worker in result { worker < @members.size and @members[worker].is_present }
-  claim if any member in @members { member.is_present and not member.is_exempt } {
+  claim if @is_non_exempt_present() {
     every worker in result { not @members[worker].is_exempt }
   }
 
-  spares_exempt = @can_spare_exempt()
+  can_spare_exempt = @can_spare_exempt()
   var candidates = List<Size>()
   for worker, member in @members {
     invariant if candidates.is_empty() {
       every done in 0..worker {
-        if @members[done].is_present { @members[done].is_exempt and spares_exempt }
+        if @members[done].is_present { @members[done].is_exempt and can_spare_exempt }
       }
     }
 
-    if member.is_exempt and spares_exempt { continue }
+    if member.is_exempt and can_spare_exempt { continue }
     if member.is_present { candidates.push(worker) }
   }
 
   candidates
 }
 
-// Takes a piece back from a stand-in that's exempt, unless only exempt workers are present, or if a
-// worker that had it earlier has returned. This waits for a round's end, so that a worker that
-// comes and goes can't keep a piece from ever being finished.
+// Takes pieces back from stand-ins, in two steps:
+// 1. If a worker that isn't exempt is present, each exempt one gives up all pieces but its own.
+// 2. Of the workers that still have a piece, any that got it later than one who is present gives it
+//    up, whether it's exempt or not.
+//
+// This waits for a round's end, so that a worker that comes and goes can't keep a piece from ever
+// being finished.
 pub fn Roster.release_stand_ins(edit self) {
-  claim @is_reassignment_of(old self) and @is_without_overlap() and @spares_exempt()
+  claim @is_reassignment_of(old self) and @is_without_overlap() and @has_spared_exempt()
 
   // A piece is only left in need of a stand-in to spare an exempt one.
-  spec has_others = any member in old @members { member.is_present and not member.is_exempt }
   claim every worker, before in old @members {
     every piece in before.pieces {
-      if before.is_present and not (has_others and before.is_exempt and piece != worker) {
-        @covers(piece)
-      }
+      spec is_spared = (old self).is_non_exempt_present() and before.is_exempt and piece != worker
+      if before.is_present and not is_spared { @covers(piece) }
     }
   }
 
@@ -251,12 +261,12 @@ pub fn Roster.release_stand_ins(edit self) {
     every piece in member.pieces { (old @members)[worker].pieces.has(piece) }
   }
 
-  spares_exempt = @can_spare_exempt()
-  @holders = @holders.map(workers => keepers(workers, @members, spares_exempt))
+  can_spare_exempt = @can_spare_exempt()
+  @holders = @holders.map(workers => keepers(workers, @members, can_spare_exempt))
   prove every piece, workers in old @holders {
     every worker in workers {
       if @members[worker].is_present
-          and not (spares_exempt and @members[worker].is_exempt and piece != worker) {
+          and not (can_spare_exempt and @members[worker].is_exempt and piece != worker) {
         @holders[piece].any(keeper => @members[keeper].is_present)
       }
     }
@@ -277,16 +287,16 @@ pub fn Roster.release_stand_ins(edit self) {
   }
 }
 
-// Which of a piece's holders keep it. The first is its owner, who always does.
-fn keepers(holders: [Size], members: [Member], spares_exempt: Bool) -> List<Size> {
+// Which of a piece's holders keep it as a round ends. The first is its owner, who always does.
+fn keepers(holders: [Size], members: [Member], can_spare_exempt: Bool) -> List<Size> {
   require holders.all(worker => worker < members.size)
   claim result.first() == holders.first() and every worker in result { holders.has(worker) }
   claim every worker in result {
-    if spares_exempt and members[worker].is_exempt { holders.first() == worker }
+    if can_spare_exempt and members[worker].is_exempt { holders.first() == worker }
   }
 
   claim every worker in holders {
-    spec is_spared = spares_exempt and members[worker].is_exempt and holders.first() != worker
+    spec is_spared = can_spare_exempt and members[worker].is_exempt and holders.first() != worker
     if members[worker].is_present and not is_spared {
       result.any(keeper => members[keeper].is_present)
     }
@@ -298,7 +308,7 @@ fn keepers(holders: [Size], members: [Member], spares_exempt: Bool) -> List<Size
 
   var kept = List<Size>()
   for worker in holders {
-    if spares_exempt and members[worker].is_exempt and worker != holders[0] { continue }
+    if can_spare_exempt and members[worker].is_exempt and worker != holders[0] { continue }
     kept.push(worker)
     if members[worker].is_present { break }
   }
