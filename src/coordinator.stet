@@ -1,7 +1,8 @@
 // The rules that the coordinator follows. Whoever runs it passes in the time, hands it each reply,
 // and calls `poll` whenever `next_poll` comes.
 import ./job { Job }
-import ./messages { Order, Reply, Request, few_pieces }
+import ./messages { Order, Reply, Request }
+import ./piece_set { PieceSet }
 import ./products { Products }
 import ./roster { Member, Roster }
 import ./round { Round, Verdict, determine }
@@ -185,31 +186,17 @@ fn request_for(member: Member, round: Round) -> Request {
   claim result.is_workable_with(member.stored)
 
   var orders = List<Order>(), settled = List<Size>()
-  has_many = member.pieces.size > few_pieces
-  stored = if has_many { Set.of(member.stored) } else { Set<Size>() }
-  var asked = Set<Size>()  // If it has many, the originals of the pieces in `orders`.
+  stored = PieceSet(member.stored)
+  var asked = PieceSet()  // The originals of the pieces in `orders`.
   for piece in member.pieces {
     invariant every other, first in round.job.originals {
-      if has_many {
-        asked.has(first) == any order in orders { round.job.are_copies(order.piece, other) }
-      }
+      asked.has(first) == any order in orders { round.job.are_copies(order.piece, other) }
     }
 
     if round.is_settled(piece) {
       settled.push(piece)
-      continue
-    }
-
-    original = round.job.originals[piece]
-    is_first = if has_many {
-      asked.add(original)
-    } else {
-      orders.all(order => round.job.originals[order.piece] != original)
-    }
-
-    if is_first {
-      is_stored = if has_many { stored.has(piece) } else { member.stored.has(piece) }
-      rows = if is_stored { none } else { some(round.job.pieces[piece]) }
+    } else if asked.add(round.job.originals[piece]) {
+      rows = if stored.has(piece) { none } else { some(round.job.pieces[piece]) }
       orders.push(Order { piece, rows })
     }
   }

@@ -3,9 +3,6 @@
 import ./job { Job }
 import ./matrix { Matrix }
 
-// Up to this many of a worker's pieces are quicker to search than to put in a set.
-pub const few_pieces = 32
-
 // The coordinator sends each worker one of these, again and again, until the round ends.
 pub data Request {
   round: Size,

@@ -2,7 +2,8 @@
 // a time, and knows nothing of weights or of other workers.
 import ./job { Job }
 import ./matrix { Matrix }
-import ./messages { Answer, Reply, Request, few_pieces }
+import ./messages { Answer, Reply, Request }
+import ./piece_set { PieceSet }
 
 pub type Worker {
   stored: Map<Size, Frozen<Matrix>> = Map(),
@@ -132,13 +133,9 @@ pub fn Worker.receive(edit self, request: Request) -> List<Reply> {
     @queue.retain(piece => piece == begun or not @settled.has(piece))
   }
 
-  has_many = request.orders.size > few_pieces
-  var queued = if has_many { Set.of(@queue) } else { Set<Size>() }
+  var queued = PieceSet(@queue)
   for done, order in request.orders {
-    invariant every piece: Size {
-      if has_many { queued.has(piece) == @queue.has(piece) }
-    }
-
+    invariant every piece: Size { queued.has(piece) == @queue.has(piece) }
     invariant every earlier in request.orders[..done] {
       @queue.has(earlier.piece)
         or has_answer(replies, @round, earlier.piece)
@@ -147,13 +144,11 @@ pub fn Worker.receive(edit self, request: Request) -> List<Reply> {
 
     if @answers.first_where(answer => answer.piece == order.piece) is some(answer) {
       replies.push(:answer(answer))
-      continue
-    }
-
-    is_queued = if has_many { queued.has(order.piece) } else { @queue.has(order.piece) }
-    if not is_queued and @stored.has(order.piece) and not @settled.has(order.piece) {
+    } else if not queued.has(order.piece)
+        and @stored.has(order.piece)
+        and not @settled.has(order.piece) {
       @queue.push(order.piece)
-      if has_many { queued.add(order.piece) }
+      _ = queued.add(order.piece)
     }
   }
 
