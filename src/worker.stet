@@ -2,7 +2,7 @@
 // a time, and knows nothing of weights or of other workers.
 import ./job { Job }
 import ./matrix { Matrix }
-import ./messages { Answer, Reply, Request }
+import ./messages { Answer, Order, Reply, Request }
 import ./piece_set { PieceSet }
 
 pub type Worker {
@@ -107,52 +107,74 @@ pub fn Worker.receive(edit self, request: Request) -> List<Reply> {
       or (@round == request.round and request.asks_for(piece) and not @settled.has(piece))
   }
 
-  for done, order in request.orders {
-    invariant every i in 0..done { @has_rows(request.orders[i].piece) }
+  @store_rows(request.orders)
+  if request.round > @round { @begin_round(request.round) }
+
+  var replies: List<Reply> = [:holding(@holding)]
+  if request.round < @round { return replies }
+
+  @input = request.input
+  @drop_settled(request.settled)
+  @take_orders(request.orders, edit replies)
+  replies
+}
+
+// Rows are the same in every round, so even a late request's are kept.
+fn Worker.store_rows(edit self, orders: [Order]) {
+  for done, order in orders {
+    invariant every i in 0..done {
+      if orders[i].rows is not none { @has_rows(orders[i].piece) }
+    }
 
     if order.rows is some(rows) {
       if not @stored.has(order.piece) { @holding.push(order.piece) }
       @stored[order.piece] = rows
     }
   }
+}
 
-  // Once a later round has begun, nobody wants the rest of this one.
-  if request.round > @round {
-    @round = request.round
-    @queue.clear()
-    @answers.clear()
-    @settled.clear()
+// Once a later round has begun, nobody wants the rest of this one.
+fn Worker.begin_round(edit self, round: Size) {
+  @round = round
+  @queue.clear()
+  @answers.clear()
+  @settled.clear()
+}
+
+// It carries on with the piece that it has begun, even if that's settled.
+fn Worker.drop_settled(edit self, pieces: [Size]) {
+  claim if (old @queue).first() is some(begun) {
+    @queue == (old @queue).filter(piece => piece == begun or not @settled.has(piece))
   }
 
-  var replies: List<Reply> = [:holding(@holding)]
-  if request.round < @round { return replies }
-
-  @input = request.input
-  @settled.extend(request.settled)
+  if pieces.is_empty() { return }
+  @settled.extend(pieces)
   if @queue.first() is some(begun) {
     @queue.retain(piece => piece == begun or not @settled.has(piece))
   }
+}
 
+// Repeats each answer that it already has, and queues each other piece that's still needed.
+fn Worker.take_orders(edit self, orders: [Order], edit replies: List<Reply>) {
   var queued = PieceSet(@queue)
-  for done, order in request.orders {
+  for done, order in orders {
     invariant every piece: Size { queued.has(piece) == @queue.has(piece) }
-    invariant every earlier in request.orders[..done] {
-      @queue.has(earlier.piece)
-        or has_answer(replies, @round, earlier.piece)
-        or @settled.has(earlier.piece)
+    invariant every earlier in orders[..done] {
+      if @has_rows(earlier.piece) {
+        @queue.has(earlier.piece)
+          or has_answer(replies, @round, earlier.piece)
+          or @settled.has(earlier.piece)
+      }
     }
 
-    if @answers.first_where(answer => answer.piece == order.piece) is some(answer) {
+    piece = order.piece
+    if @answers.first_where(answer => answer.piece == piece) is some(answer) {
       replies.push(:answer(answer))
-    } else if not queued.has(order.piece)
-        and @stored.has(order.piece)
-        and not @settled.has(order.piece) {
-      @queue.push(order.piece)
-      _ = queued.add(order.piece)
+    } else if not queued.has(piece) and @stored.has(piece) and not @settled.has(piece) {
+      @queue.push(piece)
+      _ = queued.add(piece)
     }
   }
-
-  replies
 }
 
 pub fn Worker.finish_task(edit self) -> Answer {
