@@ -14,7 +14,7 @@ fn expect_modeled_waits(workers: Size, blocks: Size, conditions: Conditions) {
   matrix = Frozen.of(samples.filled(12, 2, [3, -1, 4, 1, -5, 9, 2]))
   widths: List<Int> = [1, 3, 2, 1]
   inputs = List.filled_by(rounds, round => Frozen.of(samples.filled(2, widths[round], [round, 7])))
-  both = compare(Plan { matrix, inputs, workers, blocks, conditions })
+  both = compare(Plan { matrix, inputs, workers, conditions }, blocks)
   expect both.combined.waits()
     == timing_model.waits(:combined, workers, blocks, rounds, conditions, 12, widths)
   expect both.duplicated.waits()

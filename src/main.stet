@@ -116,22 +116,11 @@ fn Options.given_blocks(self) -> List<Size> {
   texts.map(text => Size(cli.parse<BlocksOption>("outrun", ["--blocks={text}"]).blocks))
 }
 
-// Each once, in rising order. Without --sweep there's just one.
-fn Options.block_counts(self, given: [Size], workers: Size, height: Size) -> List<Size> {
-  most = given.max() else {
-    if @sweep {
-      return List.filled_by(min(workers, height), at => Size(at + 1))
-    }
-
-    return [min(workers.ceil_div(2), height)]
-  }
-
-  if most > workers { refuse("--blocks is more than --workers") }
-  if most > height {
+fn check_blocks(blocks: Size, workers: Size, height: Size) {
+  if blocks > workers { refuse("--blocks is more than --workers") }
+  if blocks > height {
     refuse("--blocks is more than the matrix's height, which is {height}")
   }
-
-  Set.of(given).keys().sorted()
 }
 
 fn Options.conditions(self, workers: Size, rounds: Size, speeds: Frozen<Speeds>?) -> Conditions {
@@ -151,32 +140,41 @@ fn Options.conditions(self, workers: Size, rounds: Size, speeds: Frozen<Speeds>?
   Conditions { seed: @seed, faults, slow, slowdown: @slowdown, departures, speeds, exempt }
 }
 
-// Returns the plan for the first block count, and all the counts.
-fn read_plan(options: Options) -> (Plan, List<Size>) {
-  given_blocks = options.given_blocks()
+// It has to leave room for `most_blocks`, the largest --blocks, if any was given.
+fn read_plan(options: Options, most_blocks: Size?) -> Plan {
   speeds = options.speeds.map(file => Frozen.of(read_speeds(file)))
   workers = options.worker_count(speeds)
   rounds = options.round_count(speeds)
   matrix = Frozen.of(read_matrix(options.matrix))
   inputs = options.inputs.map(file => Frozen.of(read_input(file, matrix.width)))
-  block_counts = options.block_counts(given_blocks, workers, matrix.height())
-  plan = Plan {
+  if most_blocks is some(blocks) { check_blocks(blocks, workers, matrix.height()) }
+  Plan {
     matrix,
     inputs: List.filled_by(rounds, round => inputs[round % inputs.size]),
     workers,
-    blocks: block_counts[0],
     conditions: options.conditions(workers, rounds, speeds),
     keeps_products: not options.summary and not options.sweep,
   }
-
-  (plan, block_counts)
 }
+
+// Each count that was given, once and in rising order, or else all that the plan has room for.
+fn sweep_counts(plan: Plan, given: [Size]) -> List<Size> {
+  if not given.is_empty() { return Set.of(given).keys().sorted() }
+  List.filled_by(min(plan.workers, plan.matrix.height()), at => Size(at + 1))
+}
+
+fn usual_blocks(plan: Plan) -> Size { min(plan.workers.ceil_div(2), plan.matrix.height()) }
 
 fn run(options: Options) {
   if options.sweep and options.speeds is none { refuse("--sweep needs --speeds") }
   if options.sweep and options.timeline { refuse("--sweep can't be used with --timeline") }
-  (plan, block_counts) = read_plan(options)
-  if options.sweep { run_sweep(plan, block_counts) } else { run_comparison(plan, options) }
+  given_blocks = options.given_blocks()
+  plan = read_plan(options, given_blocks.max())
+  if options.sweep {
+    run_sweep(plan, sweep_counts(plan, given_blocks))
+  } else {
+    run_comparison(plan, given_blocks.last() else usual_blocks(plan), options)
+  }
 }
 
 fn run_sweep(plan: Plan, block_counts: [Size]) {
@@ -185,12 +183,12 @@ fn run_sweep(plan: Plan, block_counts: [Size]) {
   if sweep.best(trials, :combined) is none { fail GaveUp.at_every_block_count }
 }
 
-fn run_comparison(plan: Plan, options: Options) {
-  both = comparison.compare(plan)
+fn run_comparison(plan: Plan, blocks: Size, options: Options) {
+  both = comparison.compare(plan, blocks)
   io.with_stdout(add => {
     if options.timeline { add(report.timeline(both.combined)) }
     if not options.summary { add(report.products(both.combined)) }
-    add(report.summary(plan, both))
+    add(report.summary(plan, blocks, both))
   })
 
   finished = both.combined.products.size

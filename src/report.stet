@@ -55,7 +55,7 @@ table tally_for(note: Note) -> Tally? {
   :returned(_) or :finished(_) => none
 }
 
-pub fn summary(plan: Plan, comparison: Comparison) -> Text {
+pub fn summary(plan: Plan, blocks: Size, comparison: Comparison) -> Text {
   rounds = plan.inputs.size
   combined = comparison.combined.waits()
   duplicated = comparison.duplicated.waits()
@@ -84,7 +84,7 @@ pub fn summary(plan: Plan, comparison: Comparison) -> Text {
   }
 
   var text =
-    "{plan.workers.with_noun("worker", "workers")}, {plan.blocks.with_noun("block", "blocks")}\n\n"
+    "{plan.workers.with_noun("worker", "workers")}, {blocks.with_noun("block", "blocks")}\n\n"
   text.add(unicode.format_table(rows, [:left, :right, :right]))
   if total(combined, rounds) is some(ours) and total(duplicated, rounds) is some(theirs) {
     text.add("\nDuplication waited {ratio(theirs, ours)} times as long.\n")

@@ -13,25 +13,24 @@ pub fn Trial.stats(self, scheme: Scheme) -> WaitStats? {
   }
 }
 
-// Tries each of these counts in place of the plan's own. They take turns, so that only one count's
-// pieces and logs are in memory at a time.
+// The counts take turns, so that only one count's pieces and logs are in memory at a time.
 pub fn run(plan: Plan, block_counts: [Size]) -> List<Trial> {
   // Each trial has the waits of running its count alone, with nothing else changed.
   claim result.size == block_counts.size
   claim every at, blocks in block_counts {
-    spec alone = comparison.compare(Plan { ..plan, blocks })
+    spec alone = comparison.compare(plan, blocks)
     result[at].blocks == blocks
       and result[at].combined == WaitStats.of(alone.combined.waits(), plan.inputs.size)
       and result[at].duplicated == WaitStats.of(alone.duplicated.waits(), plan.inputs.size)
   }
 
   // Every count meets the same speeds, slow workers, departures and exempt workers.
-  claim before comparison.compare(used) {
+  claim before comparison.compare(used, _) {
     used.workers == plan.workers and used.conditions == plan.conditions
   }
 
   block_counts.map(blocks => {
-    both = comparison.compare(Plan { ..copy plan, blocks })
+    both = comparison.compare(plan, blocks)
     Trial {
       blocks,
       combined: WaitStats.of(both.combined.waits(), plan.inputs.size),
