@@ -15,7 +15,9 @@ import ./sweep
 const usual_workers = 12
 const usual_slow = 20
 
-type Count = Int where 1 <= it <= 0xffff_ffff
+const max_count = 0xffff_ffff
+
+type Count = Int where 1 <= it <= max_count
 type WorkerCount = Int where 1 <= it <= 100_000
 type RoundCount = Int where 1 <= it <= 1_000_000
 type Inputs = List<cli.File> where it.size > 0
@@ -66,12 +68,6 @@ Options is cli.Cli {
   late as "--late PERCENT"
 }
 
-// One use of --blocks. It's parsed apart from the rest, since one that a later use overrides
-// needn't be valid, as with any other option.
-data BlocksOption { blocks: Count }
-
-BlocksOption is cli.Cli
-
 type BadInput { message: Text }
 type GaveUp = in_round(Int) | at_every_block_count
 
@@ -111,9 +107,21 @@ fn Options.round_count(self, speeds: Frozen<Speeds>?) -> Size {
   rounds
 }
 
+// As with any other option, a --blocks that a later one overrides needn't be valid. But cli would
+// check every item of a list, so the uses come as text, and only those that count are parsed.
 fn Options.given_blocks(self) -> List<Size> {
   texts = if @sweep { @blocks[..] } else { @blocks.last_items(1) }
-  texts.map(text => Size(cli.parse<BlocksOption>("outrun", ["--blocks={text}"]).blocks))
+  texts.map(text => Size(parse_blocks(text)))
+}
+
+// The messages are those that cli gives for any other Count.
+fn parse_blocks(text: Str) -> Count {
+  number = text.parse_int() catch e {
+    problem = if e is :malformed { "has to be an integer" } else { "is out of range" }
+    refuse("--blocks {problem} (see --help)")
+  }
+
+  Count.of(number) else refuse("--blocks must be 1 to {max_count} (see --help)")
 }
 
 fn check_blocks(blocks: Size, workers: Size, height: Size) {
@@ -203,7 +211,6 @@ fn main() -> u8 {
         io.report(1, "outrun: gave up in round {round}: no worker replies")
       GaveUp(:at_every_block_count) =>
         io.report(1, "outrun: every combined run gave up: no worker replies")
-      cli.Error(bad) => cli.report(bad)
       BadInput(bad) => io.report(2, "outrun: {system.unquoted_line(bad.message)}")
       io.Error(lost) => io.report(3, "outrun: the output is incomplete: {lost}")
     }
