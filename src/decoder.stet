@@ -95,8 +95,14 @@ pub fn Decoder.add(edit self, take equation: Equation) -> Bool {
     :eliminating(elimination) => elimination.add(equation)
     :collecting(basis) => {
       if basis.try_add(equation) { return true }
+
+      // Modulo the prime, the equation follows from the others. It may still be new in whole
+      // numbers, and only an elimination of them all can tell. That's slow, but rarely needed.
       var elimination = eliminated(basis, @height, @width)
       is_new = elimination.add(equation)
+
+      // The basis can't hold a new one, so elimination takes over for the rest of the round. A
+      // redundant one changes nothing, so the basis stays, since it's quicker for those to come.
       if is_new { @method = :eliminating(elimination) }
       is_new
     }
@@ -140,6 +146,8 @@ pub fn Decoder.solution(self) -> List<Matrix>? {
     :eliminating(elimination) => elimination.solution()
     :collecting(basis) => {
       if not basis.is_complete() { return none }
+
+      // If lifting gives up, elimination starts afresh from the same equations.
       blocks = lifting.solve(basis, @height, @width)
         else return eliminated(basis, @height, @width).solution()
       prove every guess: Guess {

@@ -4,10 +4,8 @@ import parallel
 import ./basis { Basis }
 import ./equation { Guess, is_sum, weighed }
 import ./matrix { Matrix, entry }
-import ./modular { Residue, prime }
+import ./modular { Residue, prime, prime_bits }
 import ./number { Number }
-
-const digit_bits = 31
 
 // What these blocks have at one position.
 pub spec fn guess_from(blocks: [Matrix], row: Int, column: Int) -> Guess {
@@ -33,8 +31,8 @@ proof fn column_is_allowed(layer: Matrix, basis: Basis, guess: Guess) {
   claim basis.allows(guess)
 }
 
-// Returns blocks that fit every equation exactly, or none if the numbers are so long that
-// elimination would be quicker.
+// Returns blocks that fit every equation exactly, or none if they're left to elimination. That's so
+// if the numbers are too long to be worth lifting, or if what was lifted fails its check.
 pub fn solve(basis: Basis, height: Size, width: Size) -> List<Matrix>? {
   require basis.equations.all(equation => equation.has_shape(basis.block_count(), height, width))
   claim if result is some(blocks) {
@@ -47,9 +45,7 @@ pub fn solve(basis: Basis, height: Size, width: Size) -> List<Matrix>? {
     }
   }
 
-  // Each digit takes a pass over all the rest. Elimination's passes depend only on the equations.
-  sums = basis.equations.count(equation => is_sum(equation.weights))
-  most_digits = 3 + sums * sums / 12
+  most_digits = digits_worth_lifting(basis)
 
   // A layer has the same row of every block.
   found = parallel.filled_by(height, row => solve_layer(basis, row, width, most_digits))
@@ -69,6 +65,17 @@ pub fn solve(basis: Basis, height: Size, width: Size) -> List<Matrix>? {
   blocks
 }
 
+// With longer numbers, elimination is likely to be quicker. This only affects the speed.
+//
+// Lifting takes a pass over the numbers for each of their digits. Elimination's passes depend on
+// how many equations are sums of blocks, and not on the digits. The second term is a rule of thumb:
+// with 12 to 96 sums and 20 columns, the two were measured to be about as quick at that length. The
+// first leaves room for any 64-bit number, however few the sums.
+fn digits_worth_lifting(basis: Basis) -> Int {
+  sums = basis.equations.count(equation => is_sum(equation.weights))
+  3 + sums * sums / 12
+}
+
 fn solve_layer(basis: Basis, row: Size, width: Size, most_digits: Int) -> Matrix? {
   claim if result is some(found) { fits(found, basis, row, width) }
 
@@ -76,6 +83,7 @@ fn solve_layer(basis: Basis, row: Size, width: Size, most_digits: Int) -> Matrix
   layer = try lifted(basis, values, width, most_digits)
 
   // The proof that the product is exact relies on this check, and not on how the layer was found.
+  // Only a bug in `lifted` could make it fail, and that would then cost time and nothing else.
   is_exact = layer.has_shape(basis.block_count(), width)
     and basis.equations.all(
       equation => layer.weighted_sum(equation.weights, 0) == equation.values.rows[row]
@@ -84,9 +92,11 @@ fn solve_layer(basis: Basis, row: Size, width: Size, most_digits: Int) -> Matrix
   if is_exact { layer } else { none }
 }
 
-// `rests` begins as a row of each equation's values.
+// `rests` begins as a row of each equation's values. Returns none if the blocks have more than
+// `most_digits` digits, or the values look as if they will.
 fn lifted(basis: Basis, take rests: List<List<Number>>, width: Size, most_digits: Int) -> Matrix? {
-  if rests.any(rest => rest.any(number => number.bit_length() > most_digits * digit_bits)) {
+  // A digit in base `prime` holds just under `prime_bits` bits.
+  if rests.any(rest => rest.any(number => number.bit_length() > most_digits * prime_bits)) {
     return none
   }
 

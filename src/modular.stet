@@ -5,6 +5,9 @@ import ./number { Number }
 // The product of two residues fits in an Int.
 pub const prime = 2_000_000_011
 
+// How many bits it takes to write the prime, and so any residue.
+pub const prime_bits = 31
+
 pub type Residue = u32 where it < prime
 
 pub spec fn is_residue(residue: Int, exact: Int) -> Bool { is_congruent(exact, residue, prime) }
@@ -38,7 +41,7 @@ pub fn inverse(residue: Residue) -> Residue? {
 
   // By Fermat's little theorem, it's the residue to the power of prime - 2.
   var power: Residue = 1
-  for bit in reverse 0..31 {
+  for bit in reverse 0..prime_bits {
     power = plus_product(0, power, power)
     if ((prime - 2) >> bit) & 1 == 1 { power = plus_product(0, power, residue) }
   }

@@ -1,3 +1,5 @@
+expect Number(prime).bit_length() == prime_bits
+
 test "every residue but 0 has an inverse" (residue: Residue) {
   expect inverse(residue).map(found => Int(found) * Int(residue) % prime)
     == if residue == 0 { none } else { 1 }

@@ -9,13 +9,13 @@ test "any 6 of 12 combined pieces are enough" {
   weights = Scheme.combined.weights(12, 6)
   for chosen in 0..1 << 12 {
     if chosen.count_ones() != 6 { continue }
-    var decoder = Elimination(6, 0, 0)
+    var elimination = Elimination(6, 0, 0)
     for worker, row in weights.rows {
       if (chosen >> worker) & 1 == 1 {
-        _ = decoder.add(Equation { weights: row, values: Matrix(0, []) })
+        _ = elimination.add(Equation { weights: row, values: Matrix(0, []) })
       }
     }
 
-    expect decoder.is_complete()
+    expect elimination.is_complete()
   }
 }
