@@ -116,7 +116,7 @@ pub fn Coordinator.poll(edit self, now: Duration) -> List<Request> {
 
   // While anyone is present, each piece is settled, or it or a copy is asked of someone present.
   claim every piece in 0..@round.job.pieces.size {
-    if @roster.is_anyone_present() and not @round.has_settled(piece) {
+    if @roster.is_anyone_present() and not @round.is_settled(piece) {
       any worker, member in @roster.members {
         member.is_present and result[worker].asks_for_copy(@round.job, piece)
       }
@@ -162,7 +162,7 @@ pub fn Coordinator.poll(edit self, now: Duration) -> List<Request> {
 
 // Whether a piece is unsettled, and this worker got it before any copy of it.
 spec fn is_needed(piece: Int, member: Member, round: Round) -> Bool {
-  not round.has_settled(piece) and any at, held in member.pieces {
+  not round.is_settled(piece) and any at, held in member.pieces {
     held == piece
       and every earlier in 0..at { not round.job.are_copies(member.pieces[earlier], piece) }
   }
@@ -170,7 +170,7 @@ spec fn is_needed(piece: Int, member: Member, round: Round) -> Bool {
 
 spec fn reports_settled(request: Request, member: Member, round: Round) -> Bool {
   every piece: Size {
-    request.settled.has(piece) == (member.pieces.has(piece) and round.has_settled(piece))
+    request.settled.has(piece) == (member.pieces.has(piece) and round.is_settled(piece))
   }
 }
 
@@ -178,7 +178,7 @@ fn request_for(member: Member, round: Round) -> Request {
   require member.pieces.all(piece => piece < round.job.pieces.size)
   claim result.fits(round.job) and result.round == round.number
   claim every piece in member.pieces {
-    round.has_settled(piece) or result.asks_for_copy(round.job, piece)
+    round.is_settled(piece) or result.asks_for_copy(round.job, piece)
   }
 
   claim every order in result.orders { is_needed(order.piece, member, round) }
@@ -193,7 +193,7 @@ fn request_for(member: Member, round: Round) -> Request {
       asked.has(first) == any order in orders { round.job.are_copies(order.piece, other) }
     }
 
-    if round.is_settled(piece) {
+    if round.is_marked_settled(piece) {
       settled.push(piece)
     } else if asked.add(round.job.originals[piece]) {
       rows = if stored.has(piece) { none } else { some(round.job.pieces[piece]) }

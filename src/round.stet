@@ -15,19 +15,21 @@ pub type Round {
   pub readonly job: Frozen<Job>,
   pub readonly number: Size,
   pub readonly answers: List<Answer>,  // The first for each piece.
-  is_answered: List<Bool>,             // For each piece.
-  settled: List<Bool>,                 // For each piece that's an original.
+  // These two save searching `answers`. Copies share one mark as settled, which is their
+  // original's.
+  answered_by_piece: List<Bool>,
+  settled_by_original: List<Bool>,
   decoder: Decoder,
 }
   claim @number < @job.inputs.size
   claim every answer in @answers { answer.round == @number and answer.fits(@job) }
-  claim @is_answered.size == @job.pieces.size
-  claim every piece, is_answered in @is_answered {
+  claim @answered_by_piece.size == @job.pieces.size
+  claim every piece, is_answered in @answered_by_piece {
     is_answered == @answers.any(answer => answer.piece == piece)
   }
-  claim @settled.size == @job.pieces.size
+  claim @settled_by_original.size == @job.pieces.size
   claim every piece, original in @job.originals {
-    @settled[original] == settle(@job, @answers, piece)
+    @settled_by_original[original] == @is_settled(piece)
   }
   claim @decoder.block_count() == @job.block_count()
   claim @decoder.height == @job.block_height and @decoder.width == @job.inputs[@number].width
@@ -65,12 +67,10 @@ pub spec fn Round.awaits(self, answer: Answer) -> Bool {
   answer.round == @number and every earlier in @answers { earlier.piece != answer.piece }
 }
 
-// Whether one of these answers is for this piece, or for a copy of it.
-spec fn settle(job: Job, answers: [Answer], piece: Int) -> Bool {
-  any answer in answers { job.are_copies(answer.piece, piece) }
+// A piece is settled once there's an answer for it, or for a copy of it.
+pub spec fn Round.is_settled(self, piece: Int) -> Bool {
+  any answer in @answers { @job.are_copies(answer.piece, piece) }
 }
-
-pub spec fn Round.has_settled(self, piece: Int) -> Bool { settle(@job, @answers, piece) }
 
 // Whether the answers so far leave a possibility that this one rules out.
 pub spec fn Round.is_narrowed_by(self, answer: Answer) -> Bool {
@@ -95,21 +95,29 @@ pub fn Round.new(take job: Frozen<Job>, number: Size) -> Round {
 
   decoder = Decoder(job.block_count(), job.block_height, job.inputs[number].width, job.sum_count)
   nothing = List.filled(job.pieces.size, false)
-  Round { job, number, answers: [], is_answered: nothing, settled: nothing, decoder }
+  Round {
+    job,
+    number,
+    answers: [],
+    answered_by_piece: nothing,
+    settled_by_original: nothing,
+    decoder,
+  }
 }
 
-pub fn Round.has_answer(self, piece: Size) -> Bool {
+fn Round.has_answer(self, piece: Size) -> Bool {
   require piece < @job.pieces.size
   claim result == @answers.any(answer => answer.piece == piece)
 
-  @is_answered[piece]
+  @answered_by_piece[piece]
 }
 
-pub fn Round.is_settled(self, piece: Size) -> Bool {
+// The quick way to tell whether a piece `is_settled`.
+pub fn Round.is_marked_settled(self, piece: Size) -> Bool {
   require piece < @job.pieces.size
-  claim result == @has_settled(piece)
+  claim result == @is_settled(piece)
 
-  @settled[@job.originals[piece]]
+  @settled_by_original[@job.originals[piece]]
 }
 
 pub fn Round.is_complete(self) -> Bool { @decoder.is_complete() }
@@ -118,8 +126,6 @@ pub fn Round.add(edit self, answer: Answer) -> Verdict {
   proved require answer.fits(@job)
   claim @job == old @job and @number == old @number
   claim result == (old self).verdict_on(answer)
-  claim (result is :stale) == (answer.round != @number)
-  claim (result is :repeated) == (answer.round == @number and (old self).has_answer(answer.piece))
   claim @answers == if result is :new | :redundant { old @answers + [answer] } else { old @answers }
 
   // Only a new answer brings the end of the round any closer.
@@ -150,8 +156,8 @@ pub fn Round.add(edit self, answer: Answer) -> Verdict {
   is_new =
     @decoder.add(Equation { weights: @job.weights.rows[answer.piece], values: answer.values })
   @answers.push(answer)
-  @is_answered[answer.piece] = true
-  @settled[@job.originals[answer.piece]] = true
+  @answered_by_piece[answer.piece] = true
+  @settled_by_original[@job.originals[answer.piece]] = true
   if is_new { :new } else { :redundant }
 }
 
