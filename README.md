@@ -1,21 +1,113 @@
 # outrun
 
-Multiplies an integer matrix on simulated workers, and finishes without the slowest.
+If you spread a large matrix product over several machines, you wait for whichever is slowest. This
+program shows how much of that wait you can avoid. It multiplies integer matrices on simulated
+workers, over a faulty simulated network, and finishes before every worker has replied.
 
-The matrix's rows are split into blocks. Each worker gets one *piece*: a block, or a weighted sum of
-all the blocks. As replies cross a faulty network, the coordinator solves for the blocks that are
-missing, and gives the pieces of workers that have left to others. The program prints each product,
-and compares the wait with a run in which the extra workers hold plain copies of blocks. Under
-either scheme a piece is *settled* once it or a copy has been answered, and workers then skip it.
+It cuts the matrix's rows into *blocks*, and gives each worker one *piece*, which is either a block or
+a weighted sum of all the blocks. As soon as the replies determine the answer, a coordinator solves
+for the blocks that are missing. The program prints the exact product, and compares the wait with
+plain duplication, in which the extra workers hold copies of blocks.
 
-## Running it
-Build it with `stet build`, which writes tmp/main. A matrix is a text file with a line for each row,
-and spaces between whole numbers of any size. The first file is multiplied by each of the others, in
-a *round* of its own. This prints two products, and then the comparison:
+## Multiplying two matrices
+Run `stet build`, which writes the program to tmp/main. A matrix is a text file with a line for each
+row, and spaces between whole numbers of any size. Name the matrix, and then an input to multiply it
+by:
 
-    tmp/main examples/matrix.txt examples/first.txt examples/second.txt
+    $ cat examples/matrix.txt
+    2 -1 0 3
+    1 4 -2 0
+    0 5 1 -1
+    7 0 3 2
+    -3 2 6 1
+    4 4 -5 8
+    $ cat examples/first.txt
+    1 0
+    2 -1
+    3 5
+    4 2
+    $ tmp/main examples/matrix.txt examples/first.txt
+    Product 1
+    12 7
+    3 -14
+    9 -2
+    24 19
+    23 30
+    29 -13
 
-Here workers 1 and 7 leave as round 2 begins. Under duplication, they had the only copies of a block.
+    12 workers, 6 blocks
+
+                                 Combined  Duplicated
+    Round 1                      109.2 ms    122.0 ms
+    Total wait                   109.2 ms    122.0 ms
+
+    New answers                         6           6
+    Repeated answers                    1           2
+    Redundant answers                   0           4
+    Answers from earlier rounds         0           0
+    Departures suspected                0           0
+    Replacements placed                 0           0
+
+    Duplication waited 1.12 times as long.
+
+The table compares the two schemes. With weighted sums ("Combined"), any 6 of the 12 pieces are enough.
+With copies ("Duplicated"), all 6 blocks have to be answered, and a second copy of one is redundant.
+
+The waits are simulated, and the same `--seed` gives the same run. By default a piece takes about
+100 ms whatever its size, or ten times that on a worker that happens to be slow. A message's size
+doesn't slow it, and the coordinator's own work is free, which flatters combined pieces.
+
+If you name more inputs, such as examples/second.txt, each is multiplied in a *round* of its own, and
+`--rounds` goes round them again. `--summary` leaves out the products, and `--timeline` lists each
+answer, departure and replacement. `--help` has the options for the workers and the network.
+
+## What's proved, and what's only tested
+A *poll* is the coordinator's regular request to each worker. A worker is *present* unless it's taken
+to have left, when a *stand-in* may get its piece. A piece is *settled* once it or a copy is answered.
+
+**These are proved,** for any weights and any order of messages:
+- Every product that a run recovers is exactly the ordinary product.
+- A round ends on the very reply that leaves only one possible product.
+- An answer counts as new only if it rules out something that was still possible. One that's repeated,
+  redundant or from another round brings the end no closer.
+- A poll takes a worker to have left just when it has been silent for over 10 poll intervals. A run
+  gives up only if it finds every worker silent for over 1,000.
+- While anyone is present, each poll asks a present worker for every unsettled piece or a copy. That
+  worker has the rows, or is sent them.
+- No poll asks for a settled piece. Within a round, a worker never begins a piece that it has
+  multiplied or been told is settled.
+- When one round gives way to the next, no two present workers share a piece.
+- While a worker that isn't [exempt](#exempting-a-machine) is present, no exempt one is chosen as a
+  stand-in, or begins a round as one.
+- Both schemes are given the same workers, blocks, speeds, departures, exemptions and network settings.
+- With [measured speeds](#using-measured-speeds), a piece's time is worked out as a measured figure,
+  times a block's rows, times the input's columns, or as `--slowdown` times that.
+- Each row of a [sweep](#choosing-the-number-of-blocks) sums up the waits of a single run, with only
+  the block count changed. A scheme's best is its finished run with the least total wait.
+
+The proofs assume that the standard library is right, and don't show that a run ends or can't crash.
+
+**These are checked as the program runs.** It would stop if a division rounded, or if a redundant
+answer disagreed with the others. With many extra pieces it finds the blocks in a quicker way, which
+is only tested. So it checks them against each new answer, and uses the proved way if they don't fit.
+
+**These are only tested,** and several of the proved rules depend on them:
+- Files and options are read rightly, and what's printed and the exit code match what happened.
+- The simulation keeps to its clock, its network settings, and each worker's own speed and departure
+  in each round. So no proof says that a wait is the right length. On a perfect network, the waits
+  match a plain model at each size up to 12 workers.
+- Extra pieces are sums under "Combined" and copies under "Duplicated", and any 6 of the default 12
+  combined pieces are enough.
+- You get your product while one worker remains and its replies get through.
+- The right worker stands in, and the right one keeps the piece afterward.
+- A worker never begins a *copy* of a piece that it has multiplied in that round.
+- `--exempt` changes nothing that's printed if nobody is taken to have left.
+- `--summary` only leaves out the products, and a sweep tries the right block counts.
+- Large runs stay within bounds on their real time and memory.
+
+## Letting workers leave
+`--leave WORKER=ROUND` has a worker leave as that round begins. Both count from 1. Here workers 1 and
+7 leave, and under duplication they had the only copies of a block:
 
     $ tmp/main examples/matrix.txt examples/first.txt --rounds 4 --leave 1=2 --leave 7=2 --summary
     12 workers, 6 blocks
@@ -36,46 +128,19 @@ Here workers 1 and 7 leave as round 2 begins. Under duplication, they had the on
 
     Duplication waited 4.10 times as long.
 
-`--timeline` lists each answer, departure and replacement. `--help` has the options for the workers
-and the network. The exit code is 1 if the coordinator gave up, 2 for a bad file or option, 3 if
-output was lost, and 102 if memory ran out.
+One remaining worker is enough, if its replies get through. The coordinator gives up after 1,000 polls
+in a row with no reply from anyone, since it can't tell that from everyone having left. With one worker
+and one round, all of seeds 1 to 50 finish at `--loss 90`, but 11 give up at `--loss 97`.
 
-**`--workers` goes up to 100,000, and `--rounds` up to 1,000,000.** Counts that come from a file of
-speeds have no limit. A smaller run may still not fit in memory, which grows with:
-- **The workers times the blocks,** since each piece has a weight for every block. 10,000 of each
-  take 3.3 GB. By default there are half as many blocks as workers, so with many, give `--blocks`.
-- **The workers times a piece's size,** which is the matrix's size divided by the blocks.
-- **The rounds times the answers in each,** since every answer is recorded. A million rounds at 2 × 2
-  take 780 MB with `--summary`. Without it, every product is kept too.
-
-**One remaining worker is enough, if its replies get through.** The coordinator gives up after 1,000
-polls in a row with no reply from anyone, since it can't tell that from everyone having left. A poll
-and its reply both have to survive the network. With one worker and one round, all of seeds 1 to 50
-finish at `--loss 90`, but 11 give up at `--loss 97`.
-
-**The waits are simulated.** Without `--speeds`, a piece takes about 100 ms whatever its size. A
-message's size doesn't slow it, and the coordinator's own work is free, which flatters combined
-pieces. In real time, on four cores, two 1000 × 1000 matrices take about 4 seconds and 170 MB.
-
-**Solving is slowest when the extra pieces are answered first,** since each leaves a block to solve
-for. The workers listed first get the plain blocks, so the worst order has the slow machines first.
-Multiplying 1,000 numbers by 1 on 1,000 machines takes 0.2 s in that order, and 0.1 s with the quickest
-first. In the worst order, the time grows with the cube of the blocks: 1.2 s on 2,000 machines, and 7 s
-on 4,000. It also grows with the product. On those 1,000 machines, two 1000 × 1000 matrices take 10 s,
-and 1,000 numbers of 10,000 digits take 9 s.
-
-**Use `--summary` for many rounds.** It recovers each product, but keeps only the record of what
-happened: 2,000 rounds at 200 × 200 take 14 MB and about 45 s. Without it, every product stays in
-memory until it's printed at the end, which at 1000 × 1000 is about 30 MB a round.
-
-## Choosing the number of blocks
+## Using measured speeds
 `--speeds FILE` makes a piece's time depend on its size and its machine. The file is written like a
 matrix, with a column for each worker and a line for each round. Each figure is the microseconds taken
-to multiply one row by one column, from 1 to 1,000,000. A piece takes that, times its rows, times the
-input's columns. The file sets the number of workers and the default number of rounds, and `--slow`
-then defaults to 0.
+to multiply one row by one column. The file sets the number of workers and the default number of
+rounds, and `--slow` then defaults to 0.
 
-Add `--sweep` to try every block count, up to the number of workers or the matrix's height:
+### Choosing the number of blocks
+Add `--sweep` to try every block count, up to the number of workers or the matrix's height, whichever
+is less. To try just some counts, repeat `--blocks`, as in `--sweep --blocks 2 --blocks 4`.
 
     $ tmp/main examples/matrix.txt examples/first.txt --speeds examples/speeds.txt --sweep
     6 workers, 22 rounds
@@ -98,14 +163,93 @@ Add `--sweep` to try every block count, up to the number of workers or the matri
     Best duplicated: 2 blocks
     With each at its best, duplication waited 1.40 times as long.
 
-A scheme's best has the least total wait, and a tie goes to more blocks. A run that gives up can't be
-best, and the exit code is 1 only if no combined run finishes. To try just some counts, repeat
-`--blocks`, as in `--sweep --blocks 2 --blocks 4`.
+## Exempting a machine
+A stand-in is chosen with no regard to speed. To have an old or shared machine passed over, name it
+with `--exempt WORKER`, which may be repeated. This keeps worker 4's piece off the slow worker 1, and
+the later rounds take about half as long as they otherwise would:
+
+    $ cat examples/five_speeds.txt
+    90000 20000 25000 30000 22000
+    $ tmp/main examples/matrix.txt examples/first.txt --speeds examples/five_speeds.txt \
+        --blocks 5 --rounds 4 --leave 4=1 --exempt 1 --summary
+    5 workers, 5 blocks
+
+                                  Combined  Duplicated
+    Round 1                       641.9 ms    641.9 ms
+    Round 2                       369.3 ms    369.3 ms
+    Round 3                       420.0 ms    420.0 ms
+    Round 4                       370.3 ms    370.3 ms
+    Total wait                   1801.5 ms   1801.5 ms
+
+    New answers                         20          20
+    Repeated answers                     4           4
+    Redundant answers                    0           0
+    Answers from earlier rounds          1           1
+    Departures suspected                 1           1
+    Replacements placed                  1           1
+
+    Duplication waited 1.00 times as long.
+
+An exempt worker still has its own piece. It does stand in if only exempt workers are present, since
+you might otherwise get no product, and lost or late messages can bring that about. It gives up the
+piece when a round begins with one of the others present.
+
+## Limits and exit codes
+`--workers` goes up to 100,000, and `--rounds` up to 1,000,000. Counts that come from a file of speeds
+have no limit, and its figures go from 1 to 1,000,000. A smaller run may still not fit in memory.
+
+| Exit code | Meaning |
+|-:|-|
+| 0 | The combined run finished. In a sweep, at least one did. |
+| 1 | The coordinator gave up. In a sweep, it did so in every combined run. |
+| 2 | A file or an option was refused. |
+| 3 | Some of the output was lost. |
+| 102 | Memory ran out. |
+| 141 | The reader of the output went away, as `head` does. |
+
+## Measured costs
+These are real times, on four cores. Two 1000 × 1000 matrices take about 4 s and 170 MB.
+
+**Memory grows with three things.**
+- It grows with the workers times the blocks, and 10,000 of each take 3.3 GB. By default there are half
+  as many blocks as workers, so give `--blocks` if there are many.
+- It grows with the workers times a piece's size, which is the matrix's size divided by the blocks.
+- It grows with the rounds, since every answer is recorded, and every product is kept until the end. A
+  product of 1000 × 1000 takes about 30 MB, so use `--summary`, which keeps none. With it, 2,000 rounds
+  at 200 × 200 take 14 MB and about 45 s, and a million rounds at 2 × 2 take 780 MB.
+
+**Solving is slowest when the slow machines are listed first,** since those get the plain blocks, and
+each extra piece that's answered in their place leaves a block to solve for. Its time then grows with
+the cube of the blocks, and with the size of the product.
+
+| Matrix × input | Workers | Listed first | Time |
+|-|-:|-|-:|
+| 1000 × 1, by one number | 1,000 | quickest | 0.1 s |
+| 1000 × 1, by one number | 1,000 | slowest | 0.2 s |
+| 2000 × 1, by one number | 2,000 | slowest | 1.2 s |
+| 4000 × 1, by one number | 4,000 | slowest | 7 s |
+| 1000 × 1 with 10,000 digits each, by one number | 1,000 | slowest | 9 s |
+| 1000 × 1000, by another | 1,000 | slowest | 10 s |
+
+**Long rounds take real time,** because every poll is simulated. With 12 workers and the default
+network, a simulated hour takes about 0.6 s, so a round of 46 hours takes about 30 s. A longer
+`--delay` spaces out the polls. Under heavy loss, a long round has more chances to give up, and logs
+more suspected departures, which add 80 MB to that round at `--loss 50`. The time is roughly in
+proportion to the workers, as for this round of six simulated seconds with `--blocks 1`:
+
+| Workers | Time | Memory |
+|-:|-:|-:|
+| 3,000 | 0.3 s | under 20 MB |
+| 10,000 | 1.1 s | 20 MB |
+| 30,000 | 4 s | 60 MB |
+| 100,000 | 14 s | 180 MB |
 
 **A sweep takes as long as all its runs,** since each recovers every product, and it prints nothing
-until the end. These are for one round, on four cores, and more rounds take longer:
+until the end. So with a large matrix and many workers, name a few counts. Its memory is about what its
+largest run takes with `--summary`, which for a large matrix is the run with one block. These sweeps
+have one round each:
 
-| Matrix × input | Workers | Real time | Memory |
+| Matrix × input | Workers | Time | Memory |
 |-|-:|-:|-:|
 | 1000 × 1000, by another | 12 | 30 s | 310 MB |
 | 1000 × 1000, by a vector | 12 | 1.2 s | 210 MB |
@@ -113,92 +257,17 @@ until the end. These are for one round, on four cores, and more rounds take long
 | 1000 × 1, by one number | 200 | 1.2 s | 17 MB |
 | 1000 × 1, by one number | 300 | 3.4 s | 17 MB |
 
-So with a large matrix and many workers, name a few counts. The memory is about what the largest run
-takes with `--summary`. For a large matrix that's the run with one block, where every worker has all
-of it.
-
-**Long pieces cost real time too,** because every poll is simulated. With 12 workers and the default
-network, a simulated hour takes about 0.6 s, so a round of 46 hours takes about 30 s. That shrinks
-with a longer `--delay`, which spaces out the polls. Under heavy loss, a long round also has more
-chances to give up, and logs more suspected departures: 80 MB more for that round at `--loss 50`.
-
-That time is roughly in proportion to the workers, though each costs a little more once they outgrow
-the processor's cache. This is a round of six simulated seconds, with `--blocks 1`:
-
-| Workers | Real time | Memory |
-|-:|-:|-:|
-| 3,000 | 0.3 s | under 20 MB |
-| 10,000 | 1.1 s | 20 MB |
-| 30,000 | 4 s | 60 MB |
-| 100,000 | 14 s | 180 MB |
-
-## Exempting a machine from standing in
-When a worker leaves, its piece goes to a *stand-in*, which is chosen with no regard to speed. To have
-an old or shared machine passed over, name it with `--exempt WORKER`. Workers count from 1, and the
-option may be repeated. If five.txt has the speeds `90000 20000 25000 30000 22000`, this keeps worker
-4's piece off the slow worker 1, and the later rounds take about half as long:
-
-    tmp/main examples/matrix.txt examples/first.txt --speeds five.txt --blocks 5 --rounds 4 \
-      --leave 4=1 --exempt 1 --summary
-
-The piece goes to one of the others, even if they all have more pieces or a copy of it. In every other
-way an exempt worker is an ordinary one, with a piece of its own. The option also works without
-`--speeds`, and applies to both schemes and to every block count of a sweep.
-
-**An exempt worker does stand in if only exempt workers seem to remain,** since you might otherwise
-get no product. Lost or late messages can bring that about while the others are still there. It keeps
-the piece for the rest of that round, and gives it up as soon as a round begins with a worker that
-isn't exempt believed to be there.
-
-## What's proved, and what's only tested
-The proofs hold for any weights and any order of messages, and assume that the standard library and
-its big integers are right. They don't show that a run ends, or that it can't crash. Below, a *poll* is
-the coordinator's regular request to each worker, and a worker is *present* unless it's taken to have
-left.
-
-These are only tested, and several rules depend on them:
-- **Reading and printing.** The files and options become the right matrices, speeds, departures and
-  exempt workers, and bad ones are refused. What's printed, and the exit code, match what happened.
-- **The simulated clock.** Polls, messages and finished work come when they're due. So no proof says
-  that a wait is the right length. On a perfect network, the waits are tested against a plain model,
-  with departures, at each size up to 12 workers.
-- **Which scheme is which.** Extra pieces are weighted sums under "Combined" and copies under
-  "Duplicated", and any 6 of the default 12 combined pieces are enough.
-- **Real time.** Solving on 1,000 workers takes seconds at most, in any order, and a round's cost
-  grows about as the workers do.
-
-| Rule | Proved | Also only tested |
-|-|-|-|
-| The product is exact | Every product that a run recovers, printed or not, is the ordinary product of the matrix and that round's input | |
-| It finishes as soon as it can | A round ends on the very reply that leaves only one possible product. Its wait runs from the end of the round before, and the total is the sum of the waits | |
-| Nothing counts twice | An answer is new only if it rules out something that was still possible. One that's repeated, redundant or from another round brings the end no closer. Each is recorded once, as what it is, and a finished round has one new answer for each block | |
-| Departures are made up for | A poll takes a worker to have left just when it has been silent for over 10 poll intervals, and any reply brings it back. While anyone is present, each poll asks a present worker for every unsettled piece or a copy. That worker has or is sent the rows, and takes the piece on unless it has heard that it's no longer needed. When one round gives way to the next, no two present workers share a piece | That you get your product while one worker remains and its replies get through. Which worker stands in, and which keeps the piece |
-| Exempt workers are spared | An exempt worker is never chosen as a stand-in while one that isn't exempt is present, and no round then begins with it holding any piece but its own. No piece is taken from a worker within a round. The same workers are exempt throughout, under both schemes and at every block count. No stand-in is chosen while everyone is present | That `--exempt` changes nothing that's printed if nobody is taken to have left |
-| Needless work is skipped | A poll asks nobody for a settled piece, asks a worker only for its first copy of a piece, and tells it which of its pieces are settled. Within a round, a worker takes on only what it's asked for, and never begins a piece that it has multiplied or been told is settled. It drops only settled pieces that it hasn't begun | That a worker never begins a *copy* of a piece that it has multiplied in that round |
-| It doesn't give up early | A run stops short only if the coordinator finds every worker silent for over 1,000 poll intervals | How much loss a run survives |
-| The comparison is fair | Both schemes are given the same workers, blocks, speeds, departures and network settings. For the same `--slow`, who is slow in a round depends on neither the pieces' size nor `--speeds` | That each worker then keeps to its own speed and departure, and the network to its settings |
-| Measured speeds are followed | The time worked out for a piece is a measured figure, times a block's rows (rounded up), times the input's columns. It's `--slowdown` times that for a slow worker | That the figure and the input are those of the right round, that the figure is that of the worker doing the work, and that the work then takes that long |
-| A sweep's rows are single runs | Each row comes from the comparison that a single run makes, with only the block count changed. Its median, 95th and worst are those of that run's waits | That the options mean the same with `--sweep` as without. Which counts are tried. How much memory it takes |
-| The best is the best | A scheme has a best if any of its runs finished. It's the finished run with the least total wait, and a tie goes to more blocks | |
-| A summary stays small | A run that's asked to keep no products returns none. Otherwise it returns all that it recovered | That `--summary` asks for that, and changes nothing else that's printed. How much memory it takes |
-
-Two things are checked at run time, and would stop the program: that no division rounds, and that a
-redundant answer agrees with the others.
-
-With many extra pieces, the coordinator works modulo a prime, for speed, and the rules above are
-proved for that too. An answer that's new modulo the prime is proved to be new, and any other is judged
-in whole numbers. The quick way to find the blocks is only tested, so they're checked against each new
-answer, and found by the slower, proved way if they don't fit.
-
 ## Where things are
 - The nodes' rules are in src/coordinator.stet and src/worker.stet, and use no clock or network of
   their own. The coordinator keeps a `Round` of answers and a `Roster` of workers.
 - src/scheme.stet and src/job.stet make the pieces, and src/decoder.stet solves for the blocks. It
   uses src/elimination.stet, or with many extra pieces, src/basis.stet and src/lifting.stet.
 - src/simulation.stet runs the nodes, under the faults in src/network.stet and src/conditions.stet.
-  Its events wait in src/agenda.stet.
-- src/speeds.stet holds the measured speeds. src/comparison.stet runs both schemes, and
-  src/sweep.stet does that at each block count.
+  src/comparison.stet runs both schemes, and src/sweep.stet does that at each block count.
+- The tests of the whole command are in src/command/, with their helpers in src/main.tests. One of them
+  runs every example on this page. Other tests share the helpers in src/samples.tests.
 - src/timing_model.tests is the plain model of the waits, so a change to the rules for polls,
   stand-ins or skipping has to be made there too.
-- slow/long_summary.py checks the memory of 2,000 rounds. `stet test --scripts` doesn't run it.
+- The scripts in test/ try the built program. slow/long_summary.py checks the memory of 2,000 rounds,
+  and `stet test --scripts` doesn't run it.
+- NOTES.md has the rules that must always hold, and the finer ones that this page leaves out.

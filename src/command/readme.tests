@@ -1,20 +1,36 @@
-// The examples in README.md.
-import server/scenarios { run_command, write_file }
-import ../main { with_speeds }
+// The examples in README.md. Each is an indented command after "$ ", and then what it prints.
+import server/scenarios { CommandResult, run_command, write_file }
+import ../main { with_tool }
 
 const readme: [u8] = embed "../../README.md"
-const example_speeds: [u8] = embed "../../examples/speeds.txt"
-const example_matrix: [u8] = embed "../../examples/matrix.txt"
-const example_input: [u8] = embed "../../examples/first.txt"
+const example_files = embed "../../examples/"
 
-test "the sweep in README.md runs as shown" with scenarios {
-  with_speeds(example_speeds.utf8_lossy(), () => {
-    write_file("matrix.txt", example_matrix)
-    write_file("first.txt", example_input)
-    result = run_command("matrix.txt first.txt --speeds speeds.txt --sweep")
-    expect result.exit_code == 0
-    expect readme.utf8_lossy()
-      .replace("\n    ", "\n")
-      .contains("speeds.txt --sweep\n{result.stdout}")
+data Example { command: Text, output: Text }
+
+fn examples() -> List<Example> {
+  parts = readme.utf8_lossy().replace(" \\\n", "").split_text("\n    $ ").map(part => "{part}")
+  parts[1..].map(part => {
+    lines = part.lines()
+    end = lines[1..].find_where(line => line != "" and not line.starts_with("    "))
+      else lines.size - 1
+    output = lines[1..1 + end].map(line => line.trim_prefix("    ")).join("\n")
+    Example { command: lines[0], output: "{output.trim_end()}\n" }
+  })
+}
+
+test "every example in README.md runs as shown" with scenarios {
+  with_tool(() => {
+    for (name, contents) in example_files { write_file("examples/{name}", contents) }
+
+    expect examples().count(example => example.command.starts_with("tmp/main ")) == 4
+    for example in examples() {
+      match example.command.cut(' ') {
+        ("cat", some(path)) => expect scenarios.read_file(path) == example.output
+        ("tmp/main", some(arguments)) => {
+          expect run_command(arguments) == CommandResult { stdout: example.output }
+        }
+        else => panic("a test can't run this command")
+      }
+    }
   })
 }
